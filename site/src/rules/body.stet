@@ -2,6 +2,11 @@
 // bodies can only go by their weight, size and motion.
 import ./vector { Vector }
 
+// Lengths are in units of about a millimeter. Gravity is far gentler than the real thing, so that
+// there's time to watch a toss.
+pub const gravity = 820.0
+pub const tick_seconds = 1.0 / 240.0
+
 pub type Place = tray | air | ground | scoop
 
 pub data Body {
@@ -10,4 +15,8 @@ pub data Body {
   place: Place = :tray,
   position: Vector = Vector {},
   velocity: Vector = Vector {},
+  // How far it has veered across the wind, away from the viewer.
+  depth: F64 = 0.0,
+  angle: F64 = 0.0,
+  spin: F64 = 0.0,
 }
