@@ -1,0 +1,81 @@
+// The tray, in cross section: a flat floor that curves up to a rim at each end.
+import ./body { Body, tick_seconds }
+import ./vector { Vector, heading, xy }
+
+pub const flat_half_width = 95.0
+pub const bend_radius = 160.0
+pub const bend_angle = 1.13
+
+pub const rim =
+  xy(flat_half_width + bend_radius * bend_angle.sin(), bend_radius * (1.0 - bend_angle.cos()))
+
+// A heap may stand this far above the rim, and still be in the tray.
+pub const headroom = 26.0
+
+pub const home = xy(400.0, 120.0)
+
+// The hands follow their goal like a spring that doesn't overshoot.
+const quickness = 30.0
+const top_speed = xy(420.0, 620.0)
+
+// `position` is the middle of the floor, and `across` points along it.
+pub data Tray {
+  position: Vector = home,
+  velocity: Vector = Vector {},
+  tilt: F64 = 0.0,
+  tilt_speed: F64 = 0.0,
+  across: Vector = xy(1.0, 0.0),
+}
+
+pub fn Tray.move_toward(edit self, goal: Vector) {
+  pull = (goal - @position) * (quickness * quickness) - @velocity * (2.0 * quickness)
+  wanted = @velocity + pull * tick_seconds
+  @velocity =
+    xy(wanted.x.clamp(-top_speed.x, top_speed.x), wanted.y.clamp(-top_speed.y, top_speed.y))
+  @position += @velocity * tick_seconds
+
+  // The wrists give a little, so the leading edge dips.
+  @tilt_speed = (-0.0002 * @velocity.x - @tilt) * 12.0
+  @tilt += @tilt_speed * tick_seconds
+  @across = heading(@tilt)
+}
+
+// Where a point is, measured along and up from the middle of the tray's floor.
+pub fn Tray.locate(self, point: Vector) -> Vector {
+  offset = point - @position
+  xy(offset.dot(@across), offset.dot(@across.quarter_turn()))
+}
+
+pub fn Tray.velocity_at(self, point: Vector) -> Vector {
+  @velocity + (point - @position).quarter_turn() * @tilt_speed
+}
+
+// The only way in is down through the mouth. Anything else passes behind the tray.
+pub fn Tray.catches(self, body: Body) -> Bool {
+  at = @locate(body.position)
+  is_in_mouth = at.x.abs() < rim.x and rim.y <= at.y <= rim.y + headroom
+  is_in_mouth and body.velocity.y < @velocity.y
+}
+
+// Whether a piece that was in the tray has gone out of the top, or over the rim.
+pub fn Tray.has_lost(self, body: Body) -> Bool {
+  at = @locate(body.position)
+  at.y > rim.y + headroom or (at.x.abs() > rim.x and at.y > rim.y)
+}
+
+// `inward` is the direction in which the weave pushes.
+pub data Touch { inward: Vector, overlap: F64 }
+
+// However far a piece has sunk into the weave, it's pushed back inside, so none can be knocked
+// through.
+pub fn Tray.touch(self, body: Body) -> Touch? {
+  at = @locate(body.position)
+  to_center = xy(at.x.clamp(-flat_half_width, flat_half_width), bend_radius) - at
+  distance = to_center.length()
+  overlap = distance + body.radius - bend_radius
+  if overlap < -0.5 { return none }
+  Touch {
+    inward: (@across * to_center.x + @across.quarter_turn() * to_center.y) / distance,
+    overlap,
+  }
+}
