@@ -12,11 +12,15 @@ pub const rim =
 // A heap may stand this far above the rim, and still be in the tray.
 pub const headroom = 26.0
 
+// The weave has a gap at each stake, which only a piece under this radius fits through.
+pub const gap_radius = 2.0
+const stake_spacing = 24.0
+
 pub const home = xy(400.0, 120.0)
 
 // The hands follow their goal like a spring that doesn't overshoot.
 const quickness = 30.0
-const top_speed = xy(420.0, 620.0)
+const top_speed = xy(340.0, 620.0)
 
 // `position` is the middle of the floor, and `across` points along it.
 pub data Tray {
@@ -78,4 +82,13 @@ pub fn Tray.touch(self, body: Body) -> Touch? {
     inward: (@across * to_center.x + @across.quarter_turn() * to_center.y) / distance,
     overlap,
   }
+}
+
+// Whether a piece that's touching the weave drops through it. One that lies still stays wedged.
+pub fn Tray.lets_through(self, body: Body) -> Bool {
+  claim if result { body.radius < gap_radius }
+
+  if not (body.radius < gap_radius) { return false }
+  is_over_gap = @locate(body.position).x.floor_mod(stake_spacing) < body.radius
+  is_over_gap and (body.velocity - @velocity).dot(@across).abs() > 110.0
 }

@@ -1,0 +1,82 @@
+// What comes off the threshing floor. This is the only place where chance comes in.
+import math { tau }
+import random { Rng }
+import ./body { Body }
+import ./stock { Kind }
+import ./tray { Tray, rim }
+import ./vector { Vector, xy }
+
+pub const husk_milligrams = 2
+pub const husk_radius = 3.1
+
+// How much thicker a kernel is in its coat.
+pub const coat_thickness = 1.0
+
+table usual_count(kind: Kind) -> Size {
+  :kernel => 360
+  :coated => 40
+  :husk   => 170
+  :grit   => 60
+  :stone  => 5
+}
+
+table usual_milligrams(kind: Kind) -> Int {
+  :kernel => 40
+  :coated => 40 + husk_milligrams
+  :husk   => husk_milligrams
+  :grit   => 24
+  :stone  => 3000
+}
+
+table usual_radius(kind: Kind) -> F64 {
+  :kernel => 2.8
+  :coated => 2.8 + coat_thickness
+  :husk   => husk_radius
+  :grit   => 1.5
+  :stone  => 9.5
+}
+
+pub fn mixed_kinds(edit rng: Rng) -> List<Kind> {
+  var kinds = Kind.all.flat_map(kind => List.filled(usual_count(kind), kind))
+  rng.shuffle(edit kinds)
+
+  // The tray fills from the bottom up, so this buries the stones.
+  kinds.sort_by(kind => kind != :stone)
+  rng.shuffle(edit kinds[..kinds.size / 4])
+  kinds
+}
+
+// Makes a body for each piece, and lays them loosely in the tray, in rows from the floor up.
+pub fn fill_tray(kinds: [Kind], edit rng: Rng) -> List<Body> {
+  claim result.size == kinds.size
+
+  tray = Tray {}
+  var bodies = List<Body>(), spot = xy(-rim.x, 4.0)
+  for kind in kinds {
+    var body = new_body(kind, edit rng)
+    loop {
+      spot = next_spot(spot, body.radius)
+      body.position = tray.position + spot
+      if (tray.touch(body)?.overlap else 0.0) < body.radius { break }
+    }
+
+    spot.x += body.radius
+    bodies.push(body)
+  }
+
+  bodies
+}
+
+fn next_spot(spot: Vector, step: F64) -> Vector {
+  if spot.x + step < rim.x { spot + xy(step, 0.0) } else { xy(-rim.x, spot.y + 6.5) }
+}
+
+fn new_body(kind: Kind, edit rng: Rng) -> Body {
+  scale = 0.85 + 0.3 * rng.float()
+  plumpness = scale * (0.7 + 0.6 * rng.float())
+  Body {
+    milligrams: (F64(usual_milligrams(kind)) * plumpness).ceil().to_int_clamped(),
+    radius: usual_radius(kind) * scale,
+    angle: tau * rng.float(),
+  }
+}

@@ -1,0 +1,167 @@
+// How the pieces in the tray press on each other and on the weave, and sort themselves by size.
+import ./body { Body, gravity, tick_seconds }
+import ./contacts { Contact, find_contacts }
+import ./flight { take_off }
+import ./load { Load }
+import ./tray { Touch, Tray }
+import ./vector { Vector }
+
+const passes = 3
+const friction = 0.2
+const weave_friction = 0.3
+
+// How far a small piece sinks past a much larger one, for each unit that the heap slides.
+const sifting = 7.5
+
+// `loads` goes with `contacts`, and `weave_loads` with the bodies. One tick's loads are the first
+// guess at the next one's, or it would take dozens of passes for the floor to feel the top of the
+// heap.
+pub type Heap {
+  contacts: List<Contact> = [],
+  loads: List<Load> = [],
+  touches: List<(Int, Touch)> = [],
+  weave_loads: List<Load> = [],
+  // How fast the pieces are sliding over each other, on average.
+  pub readonly stir: F64 = 0.0,
+}
+
+pub fn Heap.new() -> Heap { Heap {} }
+
+pub fn Heap.tick(edit self, edit bodies: [Body], tray: Tray) {
+  @renew_contacts(bodies, tray)
+  @renew_touches(bodies, tray)
+  @apply_loads(edit bodies)
+  for _ in 0..passes {
+    @press_on_weave(edit bodies, tray)
+    @press_together(edit bodies)
+  }
+
+  var sliding = 0.0
+  for contact in @contacts {
+    speed = roll(edit bodies, contact)
+    sliding += speed
+    sift(edit bodies, contact, @stir + speed)
+    push_apart(edit bodies, contact)
+  }
+
+  @stir = sliding / F64(max(@contacts.size, 1))
+  for edit body in bodies {
+    if body.place == :tray { move_on(edit body, tray) }
+  }
+}
+
+fn Heap.renew_contacts(edit self, bodies: [Body], tray: Tray) {
+  // The contacts in which a piece is the larger are side by side, and this is where they start.
+  var starts = List.filled(bodies.size, @contacts.size)
+  for i, contact in reverse @contacts { starts[contact.larger] = i }
+
+  contacts = find_contacts(bodies, tray.position)
+  @loads = contacts.map(contact => @last_load(contact, starts[contact.larger]))
+  @contacts = contacts
+}
+
+fn Heap.last_load(self, contact: Contact, start: Int) -> Load {
+  for i in start..@contacts.size {
+    if @contacts[i].larger != contact.larger { break }
+    if @contacts[i].smaller == contact.smaller { return @loads[i].eased() }
+  }
+
+  Load {}
+}
+
+fn Heap.renew_touches(edit self, bodies: [Body], tray: Tray) {
+  @touches.clear()
+  while @weave_loads.size < bodies.size { @weave_loads.push(Load {}) }
+  for index, body in bodies {
+    touch = if body.place == :tray { tray.touch(body) } else { none }
+    @weave_loads[index] = if touch is none { Load {} } else { @weave_loads[index].eased() }
+    if touch is some(found) { @touches.push((index, found)) }
+  }
+}
+
+fn Heap.apply_loads(self, edit bodies: [Body]) {
+  for edit body in bodies {
+    if body.place == :tray { body.velocity.y -= gravity * tick_seconds }
+  }
+
+  for (index, touch) in @touches {
+    bodies[index].velocity += @weave_loads[index].along(touch.inward)
+  }
+
+  for i, contact in @contacts {
+    share_out(edit bodies, contact, @loads[i].along(contact.normal))
+  }
+}
+
+fn Heap.press_on_weave(edit self, edit bodies: [Body], tray: Tray) {
+  for (index, touch) in @touches {
+    edit body = bodies[index]
+    edit load = @weave_loads[index]
+    velocity = body.velocity - tray.velocity_at(body.position)
+    body.velocity += load.resist(velocity, touch.inward, touch.overlap, weave_friction)
+  }
+}
+
+fn Heap.press_together(edit self, edit bodies: [Body]) {
+  for i, contact in @contacts {
+    velocity = bodies[contact.smaller].velocity - bodies[contact.larger].velocity
+    change = @loads[i].resist(velocity, contact.normal, contact.overlap, friction)
+    share_out(edit bodies, contact, change)
+  }
+}
+
+// How much of the giving way the smaller piece does. In a packed heap, that goes by size.
+fn smaller_share(bodies: [Body], contact: Contact) -> F64 {
+  larger = bodies[contact.larger].radius
+  larger / (larger + bodies[contact.smaller].radius)
+}
+
+fn share_out(edit bodies: [Body], contact: Contact, change: Vector) {
+  share = smaller_share(bodies, contact)
+  bodies[contact.smaller].velocity += change * share
+  bodies[contact.larger].velocity -= change * (1.0 - share)
+}
+
+// Sliding pieces turn each other. Returns how fast these two are sliding.
+fn roll(edit bodies: [Body], contact: Contact) -> F64 {
+  velocity = bodies[contact.smaller].velocity - bodies[contact.larger].velocity
+  speed = velocity.dot(contact.normal.quarter_turn()).clamp(-60.0, 60.0)
+  turn = 0.3 * speed * tick_seconds
+  bodies[contact.smaller].angle += turn / bodies[contact.smaller].radius
+  bodies[contact.larger].angle += turn / bodies[contact.larger].radius
+  speed.abs()
+}
+
+// Gaps open in a heap that's stirred, and small pieces drop into them. A flat slice lacks most of
+// the gaps that a real heap has, so the drop is added here.
+fn sift(edit bodies: [Body], contact: Contact, stir: F64) {
+  share = smaller_share(bodies, contact)
+  along = contact.normal.quarter_turn()
+  downhill = if along.y < 0.0 { along } else { -along }
+  drop = downhill * (sifting * (2.0 * share - 1.0) * (stir - 2.0).clamp(0.0, 20.0) * tick_seconds)
+  bodies[contact.smaller].position += drop * share
+  bodies[contact.larger].position -= drop * (1.0 - share)
+}
+
+// An overlap is mended by moving the pieces and not by speeding them up, so a heap doesn't burst.
+fn push_apart(edit bodies: [Body], contact: Contact) {
+  apart = (bodies[contact.smaller].position - bodies[contact.larger].position).dot(contact.normal)
+  overlap = bodies[contact.smaller].radius + bodies[contact.larger].radius - apart
+  if overlap <= 0.0 { return }
+  shift = contact.normal * (0.3 * overlap)
+  share = smaller_share(bodies, contact)
+  bodies[contact.smaller].position += shift * share
+  bodies[contact.larger].position -= shift * (1.0 - share)
+}
+
+fn move_on(edit body: Body, tray: Tray) {
+  if tray.has_lost(body) {
+    take_off(edit body)
+  } else if tray.touch(body) is some(touch) {
+    body.position += touch.inward * max(touch.overlap, 0.0)
+    if tray.lets_through(body) { take_off(edit body) }
+  }
+
+  body.position += body.velocity * tick_seconds
+  body.depth *= 0.95
+}
