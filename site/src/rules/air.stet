@@ -4,14 +4,18 @@ import ./vector { Vector, xy }
 pub const floor_width = 1400.0
 
 // `wind` is the speed of the breeze in the open. A rising tray pushes a column of air up ahead of
-// it, at a speed of `draft`, which is centered on `draft_x`.
-pub data Air { wind: F64 = 0.0, draft: F64 = 0.0, draft_x: F64 = 0.0 }
+// it, at a speed of `draft`.
+pub data Air { wind: F64 = 0.0, draft: F64 = 0.0, tray_x: F64 = 0.0 }
 
-const draft_reach = 420.0
+const tray_reach = 420.0
+
+// How much of the breeze is blocked where the winnower stands.
+const shelter = 0.62
 
 pub fn Air.velocity_at(self, point: Vector) -> Vector {
-  off_center = min((point.x - @draft_x).abs() / draft_reach, 1.0)
-  xy(@wind * exposure(point), @draft * (1.0 - off_center * off_center))
+  off_center = min((point.x - @tray_x).abs() / tray_reach, 1.0)
+  nearness = 1.0 - off_center * off_center
+  xy(@wind * exposure(point) * (1.0 - shelter * nearness), @draft * nearness)
 }
 
 // The breeze slackens near the ground, and dies away toward the far end of the floor.

@@ -4,7 +4,7 @@ import ./air { Air, floor_width }
 import ./body { Body, gravity, tick_seconds }
 import ./vector { heading, xy }
 
-const air_thickness = 0.9
+const air_thickness = 0.7
 const fastest_spin = 14.0
 const bounciness = 0.3
 const slowest_bounce = 170.0
@@ -18,7 +18,7 @@ fn drag(body: Body) -> F64 {
 // No piece is quite round, so the way that it was lying sets it spinning and glancing aside.
 pub fn take_off(edit body: Body) {
   glance = heading(body.angle * 7.0) * (body.angle * 23.0).sin() * body.velocity.length()
-  body.velocity += xy(glance.x * 0.03, glance.y * 0.2)
+  body.velocity += xy(glance.x * 0.02, glance.y * 0.2)
   body.spin = fastest_spin * ((body.angle * 31.0).sin() + (body.angle * 53.0).sin()) / 2.0
   body.place = :air
 }

@@ -39,7 +39,7 @@ test "in still air, everything falls straight back" (weight: Milligrams, radius:
 
 test "a piece rises as high as the textbook formula for drag says" {
   var body = thrown(each(2, 10, 40), 3.0)
-  rate = 8.1 / F64(body.milligrams)
+  rate = 6.3 / F64(body.milligrams)
   expected = 500.0 / rate - 820.0 / (rate * rate) * (1.0 + rate * 500.0 / 820.0).ln()
   while body.velocity.y > 0.0 { fly(edit body, Air {}) }
   expect (body.position.y - 250.0 - expected).abs() < 2.0

@@ -6,7 +6,7 @@ import ./stock { Kind }
 import ./tray { Tray, rim }
 import ./vector { Vector, xy }
 
-pub const husk_milligrams = 2
+pub const husk_milligrams = 1
 pub const husk_radius = 3.1
 
 // How much thicker a kernel is in its coat.

@@ -21,13 +21,24 @@ pub type Heap {
   loads: List<Load> = [],
   touches: List<(Int, Touch)> = [],
   weave_loads: List<Load> = [],
+  seconds_at_rest: F64 = 0.0,
   // How fast the pieces are sliding over each other, on average.
   pub readonly stir: F64 = 0.0,
 }
 
 pub fn Heap.new() -> Heap { Heap {} }
 
+// A heap that has come to rest is left alone, so that an idle page does little work.
 pub fn Heap.tick(edit self, edit bodies: [Body], tray: Tray) {
+  is_moving = bodies.any(body => body.place == :tray and body.velocity.length() > 15.0)
+  if is_moving or tray.velocity.length() > 0.1 { @wake() }
+  @seconds_at_rest += tick_seconds
+  if @seconds_at_rest < 0.5 { @jostle(edit bodies, tray) } else { @stir = 0.0 }
+}
+
+pub fn Heap.wake(edit self) { @seconds_at_rest = 0.0 }
+
+fn Heap.jostle(edit self, edit bodies: [Body], tray: Tray) {
   @renew_contacts(bodies, tray)
   @renew_touches(bodies, tray)
   @apply_loads(edit bodies)
@@ -156,12 +167,17 @@ fn push_apart(edit bodies: [Body], contact: Contact) {
 
 fn move_on(edit body: Body, tray: Tray) {
   if tray.has_lost(body) {
+    // The weave sags in a toss, and so throws the heap a little toward its middle.
+    body.velocity.x -= 0.0001 * (body.position.x - tray.position.x) * max(body.velocity.y, 0.0)
     take_off(edit body)
   } else if tray.touch(body) is some(touch) {
     body.position += touch.inward * max(touch.overlap, 0.0)
     if tray.lets_through(body) { take_off(edit body) }
   }
 
+  // The weave is rough and gives a little, so nothing skates far across it.
+  skating = body.velocity.x - tray.velocity.x
+  body.velocity.x -= 0.06 * (skating - skating.clamp(-70.0, 70.0))
   body.position += body.velocity * tick_seconds
   body.depth *= 0.95
 }

@@ -1,4 +1,5 @@
 // The tray, in cross section: a flat floor that curves up to a rim at each end.
+import ./air { floor_width }
 import ./body { Body, tick_seconds }
 import ./vector { Vector, heading, xy }
 
@@ -20,7 +21,8 @@ pub const home = xy(400.0, 120.0)
 
 // The hands follow their goal like a spring that doesn't overshoot.
 const quickness = 30.0
-const top_speed = xy(340.0, 620.0)
+const strongest_lift = 7000.0
+const top_speed = xy(340.0, 640.0)
 
 // `position` is the middle of the floor, and `across` points along it.
 pub data Tray {
@@ -31,9 +33,14 @@ pub data Tray {
   across: Vector = xy(1.0, 0.0),
 }
 
+// The tray stays over the floor, and clear of the ground.
+fn within_reach(goal: Vector) -> Vector {
+  xy(goal.x.clamp(rim.x + 20.0, floor_width - rim.x - 20.0), goal.y.clamp(45.0, 380.0))
+}
+
 pub fn Tray.move_toward(edit self, goal: Vector) {
-  pull = (goal - @position) * (quickness * quickness) - @velocity * (2.0 * quickness)
-  wanted = @velocity + pull * tick_seconds
+  pull = (within_reach(goal) - @position) * (quickness * quickness) - @velocity * (2.0 * quickness)
+  wanted = @velocity + xy(pull.x, min(pull.y, strongest_lift)) * tick_seconds
   @velocity =
     xy(wanted.x.clamp(-top_speed.x, top_speed.x), wanted.y.clamp(-top_speed.y, top_speed.y))
   @position += @velocity * tick_seconds
@@ -42,6 +49,11 @@ pub fn Tray.move_toward(edit self, goal: Vector) {
   @tilt_speed = (-0.0002 * @velocity.x - @tilt) * 12.0
   @tilt += @tilt_speed * tick_seconds
   @across = heading(@tilt)
+}
+
+// A tray that's let go drifts gently back to waist height.
+pub fn Tray.resting_goal(self) -> Vector {
+  @position + xy(0.0, (home.y - @position.y).clamp(-10.0, 6.0))
 }
 
 // Where a point is, measured along and up from the middle of the tray's floor.

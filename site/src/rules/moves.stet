@@ -1,0 +1,30 @@
+// The practiced moves that the buttons play. They only lead the hands, just as the pointer does.
+import math { tau }
+import ./tray { home }
+import ./vector { xy }
+import ./world { Grip }
+
+// `x` is where the tray was when the move began.
+pub type Move = toss(x: F64) | jiggle(x: F64)
+
+// What the hands are doing this long into the move, or none once it's over.
+pub fn Move.grip_at(self, seconds: F64) -> Grip? {
+  match self {
+    :toss(x) => toss(x, seconds)
+    :jiggle(x) => jiggle(x, seconds)
+  }
+}
+
+// The tray dips, flicks up, and sinks back to wait for the grain.
+fn toss(x: F64, seconds: F64) -> Grip? {
+  if seconds < 0.35 { return :tray(xy(x, home.y - 100.0 * seconds)) }
+  if seconds < 0.7 { return :tray(xy(x, home.y + 95.0)) }
+  if seconds < 2.4 { return :tray(xy(x, home.y + 95.0 * max(1.7 - seconds, 0.0))) }
+  none
+}
+
+fn jiggle(x: F64, seconds: F64) -> Grip? {
+  if seconds >= 3.0 { return none }
+  reach = 18.0 * min(2.0 * seconds, 1.0)
+  :tray(xy(x + reach * (4.5 * tau * seconds).sin(), home.y))
+}

@@ -1,0 +1,31 @@
+import ./playing { play, positions_of }
+import ./world { World }
+
+test "a toss in a steady breeze blows off many husks, and keeps nearly all the grain" {
+  var world = World(each(1, 2))
+  play(edit world, :toss(home.x))
+  expect world.count(:ground).husks > 50
+  expect world.count(:ground).grain() < 12
+}
+
+test "a toss in still air separates next to nothing" {
+  var world = World(1)
+  play(edit world, :toss(home.x), breeze: 0)
+  expect world.count(:ground).total() < 10
+}
+
+test "the fan is graded, with every spilled kernel upwind of most of the husks" {
+  var world = World(1)
+  play(edit world, :toss(home.x), breeze: 10)
+  kernels = positions_of(world, :kernel, :ground).map(i => world.bodies[i].position.x)
+  husks = positions_of(world, :husk, :ground).map(i => world.bodies[i].position.x).sorted()
+  expect not kernels.is_empty()
+  expect kernels.all(x => x < husks[husks.size / 10])
+}
+
+test "the same throw lands every piece in the same place" {
+  var first = World(7), second = World(7)
+  play(edit first, :toss(home.x))
+  play(edit second, :toss(home.x))
+  expect first.bodies == second.bodies
+}

@@ -1,0 +1,63 @@
+// The whole threshing floor, and how it moves on from one tick to the next.
+import random
+import ./air { Air, Breeze, wind_speed }
+import ./body { Body, Place, tick_seconds }
+import ./flight { fly }
+import ./harvest
+import ./heap { Heap }
+import ./stock { Stock }
+import ./tally { Tally, count_in }
+import ./tray { Tray }
+import ./vector { Vector }
+
+// What the hands are holding, and where they want it. The pointer and the buttons both work through
+// this.
+pub type Grip = nothing | tray(Vector)
+
+const settling_ticks = 300
+
+// A piece has the same position in `stock.kinds` and in `bodies`.
+pub type World {
+  pub readonly stock: Stock,
+  pub readonly bodies: List<Body>,
+  pub readonly tray: Tray = Tray {},
+  pub readonly heap: Heap = Heap(),
+  pub readonly air: Air = Air {},
+  pub readonly seconds: F64 = 0.0,
+}
+  claim @bodies.size == @stock.kinds.size
+
+pub fn World.new(seed: Int) -> World {
+  var rng = random.new(seed)
+  kinds = harvest.mixed_kinds(edit rng)
+  var bodies = harvest.fill_tray(kinds, edit rng), heap = Heap()
+  for _ in 0..settling_ticks { heap.tick(edit bodies, Tray {}) }
+
+  World { stock: Stock(kinds), bodies, heap }
+}
+
+pub fn World.count(self, place: Place) -> Tally { count_in(place, @stock.kinds, @bodies) }
+
+pub fn World.tick(edit self, grip: Grip, breeze: Breeze) {
+  claim identical(@stock, old @stock)
+  claim never uses Random
+
+  @seconds += tick_seconds
+  @tray.move_toward(if grip is :tray(goal) { goal } else { @tray.resting_goal() })
+  @air = Air {
+    wind: wind_speed(breeze, @seconds),
+    draft: max(@air.draft * 0.985, @tray.velocity.y * 0.7),
+    tray_x: @tray.position.x,
+  }
+
+  @heap.tick(edit @bodies, @tray)
+  fly_all(edit @bodies, @air, @tray)
+}
+
+fn fly_all(edit bodies: [Body], air: Air, tray: Tray) {
+  for edit body in bodies {
+    if body.place != :air { continue }
+    fly(edit body, air)
+    if tray.catches(body) { body.place = :tray }
+  }
+}
