@@ -28,7 +28,7 @@ table usual_milligrams(kind: Kind) -> Int {
   :stone  => 3000
 }
 
-table usual_radius(kind: Kind) -> F64 {
+pub table usual_radius(kind: Kind) -> F64 {
   :kernel => 2.8
   :coated => 2.8 + coat_thickness
   :husk   => husk_radius
