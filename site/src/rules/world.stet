@@ -24,6 +24,8 @@ pub type World {
   pub readonly heap: Heap = Heap(),
   pub readonly air: Air = Air {},
   pub readonly seconds: F64 = 0.0,
+  // How far the wind has traveled.
+  pub readonly blown: F64 = 0.0,
 }
   claim @bodies.size == @stock.kinds.size
 
@@ -43,6 +45,7 @@ pub fn World.tick(edit self, grip: Grip, breeze: Breeze) {
   claim never uses Random
 
   @seconds += tick_seconds
+  @blown += @air.wind * tick_seconds
   @tray.move_toward(if grip is :tray(goal) { goal } else { @tray.resting_goal() })
   @air = Air {
     wind: wind_speed(breeze, @seconds),

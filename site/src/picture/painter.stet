@@ -1,0 +1,56 @@
+// Draws everything that moves, from the back to the front.
+import browser
+import ../rules/body { Place }
+import ../rules/tray { Tray, rim }
+import ../rules/vector { xy }
+import ../rules/world { World }
+import ./basket
+import ./pen { Pen, oval }
+import ./pieces { PieceStamps }
+import ./stamp { Stamp }
+import ./windmarks
+
+// Its stamps suit a camera with this `scale`.
+pub type Painter {
+  pub readonly scale: F64,
+  pieces: PieceStamps,
+  tray_inside: Stamp,
+  tray_edge: Stamp,
+}
+
+pub fn Painter.new(scale: F64) -> Painter {
+  Painter {
+    scale,
+    pieces: PieceStamps(scale),
+    tray_inside: Stamp(basket.reach, scale, basket.paint_inside),
+    tray_edge: Stamp(basket.reach, scale, basket.paint_edge),
+  }
+}
+
+pub fn Painter.draw(self, pen: Pen, world: World) {
+  windmarks.draw_streaks(pen, world.air.wind, world.blown)
+  windmarks.draw_pole(pen, world.air.wind, world.seconds)
+  draw_shadow(pen, world.tray)
+  @draw_pieces(pen, world, :ground)
+  @draw_pieces(pen, world, :air)
+  @tray_inside.draw(pen, world.tray.position, world.tray.tilt)
+  @draw_pieces(pen, world, :tray)
+  @tray_edge.draw(pen, world.tray.position, world.tray.tilt)
+}
+
+// What's in the air above the rim is drawn with the heap, in front of the tray's far wall.
+fn Painter.draw_pieces(self, pen: Pen, world: World, layer: Place) {
+  for index, body in world.bodies {
+    is_overhead = body.place == :air and world.tray.locate(body.position).y > rim.y
+    if (if is_overhead { Place.tray } else { body.place }) == layer {
+      @pieces.draw(pen, index, world.stock.kinds[index], body)
+    }
+  }
+}
+
+fn draw_shadow(pen: Pen, tray: Tray) {
+  center = xy(tray.position.x - 0.2 * tray.position.y, -4.0)
+  for ring in 0..5 {
+    oval(pen, center, xy(rim.x, 30.0) * (1.0 - 0.07 * F64(ring)), "rgb(15 8 10 / 0.08)")
+  }
+}
