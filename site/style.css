@@ -34,3 +34,10 @@ h1 {
   font-size: 1.9rem;
   font-weight: 500;
 }
+
+main > footer {
+  display: grid;
+  gap: 0.6rem;
+  padding: 0.7rem 1rem 0.9rem;
+  border-top: 1px solid #4a3526;
+}

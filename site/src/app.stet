@@ -1,3 +1,6 @@
+import ./controls { Controls }
+import ./purity { Purity }
+import ./session
 import ./stage { Stage }
 
 view Page() {
@@ -7,6 +10,10 @@ view Page() {
       <header>
         <h1>"The Winnowing Tray"</h1>
       </header>
+      <Purity tally={session.in_tray}/>
     </div>
+    <footer>
+      <Controls/>
+    </footer>
   </main>
 }

@@ -1,24 +1,65 @@
-import test_tabs { css, open_tab, wait }
-import ./picture/camera { whole_floor }
+import test_tabs { css, wait }
+import ./rules/stock { Kind }
 import ./rules/vector { xy }
+import ./visiting { is_drawn, open_page, shown }
 
 with test_tabs
 
 test "the page opens on an evening sky over a brown floor" {
-  tab = open_tab("/")
+  tab = open_page()
   expect tab.texts(css("h1")) == ["The Winnowing Tray"]
-  scenery = css("canvas[aria-hidden]")
+  scenery = css(".stage canvas[aria-hidden]")
   sky = tab.color_at(scenery, 640.0, 10.0)
   floor = tab.color_at(scenery, 640.0, tab.bounding_box(scenery).height - 100.0)
   expect sky.b > sky.r and floor.r > floor.b
 }
 
 test "the tray is drawn, with nothing under it yet" {
-  tab = open_tab("/")
-  wait(100ms)
-  camera = whole_floor(xy(1280.0, tab.bounding_box(css("#floor")).height))
-  heap = camera.to_screen(xy(400.0, 150.0))
-  below = camera.to_screen(xy(400.0, 80.0))
-  expect tab.color_at(css("#floor"), heap.x, heap.y).a == 255
-  expect tab.color_at(css("#floor"), below.x, below.y).a == 0
+  tab = open_page()
+  expect is_drawn(tab, xy(400.0, 150.0)) and not is_drawn(tab, xy(400.0, 80.0))
+}
+
+test "a full tray is counted exactly" {
+  tab = open_page()
+  expect tab.texts(css("#counts li"))
+    == ["Kernels 360", "Coated kernels 40", "Husks 170", "Grit 60", "Stones 5"]
+
+  // 360 / 635 is 56.69%.
+  expect tab.texts(css("#purity, #fraction")) == ["56.6% pure", "360 kernels in 635 pieces"]
+}
+
+test "a toss empties the tray, and the grain comes back with fewer husks" {
+  tab = open_page()
+  tab.click("Toss")
+  wait(1100ms)
+  expect tab.texts(css("#purity")) == ["Empty"]
+  wait(4s)
+  kernels = shown(tab, :kernel)
+  total = Kind.all.sum(kind => shown(tab, kind))
+  expect kernels > 350 and shown(tab, :husk) < 140
+  expect tab.texts(css("#fraction")) == ["{kernels} kernels in {total} pieces"]
+  expect tab.texts(css("#purity"))
+    == ["{kernels * 100 / total}.{kernels * 1000 / total % 10}% pure"]
+}
+
+test "with the breeze turned off, the husks come back too" {
+  tab = open_page()
+  tab.type("Breeze", "0")
+  expect tab.is_visible("Still")
+  tab.click("Toss")
+  wait(5s)
+  expect shown(tab, :husk) > 165
+}
+
+test "a chore that's asked for during a toss waits its turn" {
+  tab = open_page()
+  tab.click("Toss")
+  wait(1s)
+  tab.double_click("Jiggle")
+  wait(1s)
+  expect tab.name_of(css(".playing")) == "Toss"
+  wait(1s)
+  expect tab.name_of(css(".playing")) == "Jiggle"
+  wait(3s)
+  expect tab.count(css(".playing")) == 0 and shown(tab, :grit) < 50
 }

@@ -2,10 +2,21 @@
 import math { tau }
 import ./tray { home }
 import ./vector { xy }
-import ./world { Grip }
+import ./world { Grip, World }
+
+pub type Chore = toss | jiggle
 
 // `x` is where the tray was when the move began.
 pub type Move = toss(x: F64) | jiggle(x: F64)
+
+// The move that does a chore, or none if there's nothing to do it to.
+pub fn plan(chore: Chore, world: World) -> Move? {
+  x = world.tray.position.x
+  match chore {
+    :toss => :toss(x)
+    :jiggle => :jiggle(x)
+  }
+}
 
 // What the hands are doing this long into the move, or none once it's over.
 pub fn Move.grip_at(self, seconds: F64) -> Grip? {

@@ -1,0 +1,66 @@
+.controls {
+  display: flex;
+  flex-wrap: wrap;
+  align-items: center;
+  justify-content: center;
+  gap: 0.5rem 2rem;
+}
+
+.chores {
+  display: grid;
+  flex: 0 1 52rem;
+  grid-auto-columns: minmax(0, 1fr);
+  grid-auto-flow: column;
+  gap: 0.5rem;
+}
+
+button {
+  height: auto;
+  gap: 0.7rem;
+  padding: 0.5rem 0.4rem;
+  border: 1px solid #6b4f38;
+  color: var(--cream);
+  background: #33241c;
+  font-size: 1rem;
+  line-height: 1.2;
+  text-align: start;
+}
+
+button:hover {
+  background: #463226;
+}
+
+button.playing {
+  border-color: var(--gold);
+  background: #5a3d1e;
+}
+
+.controls :global(svg) {
+  width: 1.25rem;
+  height: 1.25rem;
+  color: var(--gold);
+}
+
+small {
+  display: block;
+  color: var(--faded);
+  font-size: 0.78rem;
+  font-weight: 400;
+}
+
+.breeze {
+  width: 11rem;
+  gap: 0.1rem;
+}
+
+.breeze span {
+  display: flex;
+  align-items: center;
+  gap: 0.4rem;
+}
+
+.breeze small {
+  min-width: 2.6rem;
+  margin-inline-start: auto;
+  text-align: end;
+}

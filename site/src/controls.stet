@@ -1,0 +1,48 @@
+// The bar of buttons under the picture.
+import icons { Icon }
+import ./rules/air { describe }
+import ./rules/moves { Chore }
+import ./session
+
+pub table label(chore: Chore) -> Str {
+  :toss   => "Toss"
+  :jiggle => "Jiggle"
+}
+
+table purpose(chore: Chore) -> Str {
+  :toss   => "husks blow off"
+  :jiggle => "sorts by size"
+}
+
+pub view Controls() {
+  <div class="controls">
+    <div class="chores" role="group" aria-label="Chores">
+      for chore in Chore.all { <ChoreButton chore={chore}/> }
+    </div>
+    <label class="breeze">
+      <span><Icon name={icons.wind}/>"Breeze" <small>{describe(session.breeze)}</small></span>
+      <input
+        type="range"
+        aria-label="Breeze"
+        min="0"
+        max="10"
+        value={session.breeze}
+        on.input={session.set_breeze(value)}
+      />
+    </label>
+  </div>
+}
+
+view ChoreButton(chore: Chore) {
+  <button
+    aria-label={label(chore)}
+    class.playing={session.chore == chore}
+    on.click={session.ask_for(chore)}
+  >
+    match chore {
+      :toss => <Icon name={icons.arrows_up_from_line}/>
+      :jiggle => <Icon name={icons.move_horizontal}/>
+    }
+    <span>{label(chore)} <small>{purpose(chore)}</small></span>
+  </button>
+}

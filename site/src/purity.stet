@@ -1,0 +1,50 @@
+// The panel that counts what's in the tray.
+import browser
+import ./picture/camera { Camera }
+import ./picture/pen { fresh_pen }
+import ./picture/pieces { paint_piece }
+import ./rules/stock { Kind }
+import ./rules/tally { Tally, percent }
+import ./rules/vector { xy }
+
+pub view Purity(tally: Tally) {
+  <section aria-label="In the tray">
+    <div class="headline">
+      if tally.purity() is some(share) {
+        <p id="purity"><strong>{percent(share)}</strong>" pure"</p>
+        <p id="fraction">
+          "{tally.kernels.with_noun("kernel", "kernels")} in {tally.total().with_noun("piece", "pieces")}"
+        </p>
+      } else {
+        <p id="purity"><strong>"Empty"</strong></p>
+        <p id="fraction">"Nothing is in the tray"</p>
+      }
+    </div>
+    <div class="shares" aria-hidden="true">
+      for kind in Kind.all {
+        <span class="share-{kind.name}" style.flex-grow="{tally.count(kind)}"></span>
+      }
+    </div>
+    <ul id="counts">
+      for kind in Kind.all {
+        <li class.gone={tally.count(kind) == 0}>
+          <canvas aria-hidden="true" on.mount={paint_sample(element, kind)}></canvas>
+          <span>"{kind.plural} "</span>
+          <b>"{tally.count(kind)}"</b>
+        </li>
+      }
+    </ul>
+  </section>
+}
+
+fn paint_sample(canvas: HTMLCanvasElement, kind: Kind) {
+  scale = match kind {
+    :grit => 4.5
+    :stone => 15.0
+    else => 11.0
+  }
+
+  pen = fresh_pen(canvas, Camera { size: xy(52.0, 40.0), origin: xy(24.0, 20.0), scale })
+    else return
+  paint_piece(pen, kind, 1.0)
+}

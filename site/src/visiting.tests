@@ -1,0 +1,31 @@
+// Helpers for the page's tests.
+import test_tabs { BrowserTab, css, open_tab, wait }
+import ./picture/camera { whole_floor }
+import ./rules/stock { Kind }
+import ./rules/vector { Vector, xy }
+
+pub fn floor() -> Text { css("#floor") }
+
+// The world runs the same at any frame rate, and fewer frames are quicker to test.
+pub fn open_page() -> BrowserTab {
+  tab = open_tab("/")
+  tab.set_frame_rate(10)
+  wait(200ms)
+  tab
+}
+
+// The count that the panel shows for one kind.
+pub fn shown(tab: BrowserTab, kind: Kind) -> Int {
+  tab.texts(css("#counts b"))[Int(kind)].to_int() else panic("a count is a number")
+}
+
+pub fn on_screen(tab: BrowserTab, point: Vector) -> Vector {
+  box = tab.bounding_box(floor())
+  whole_floor(xy(box.width, box.height)).to_screen(point)
+}
+
+// Whether something solid is drawn over the scenery, at this point of the world.
+pub fn is_drawn(tab: BrowserTab, point: Vector) -> Bool {
+  pixel = on_screen(tab, point)
+  tab.color_at(floor(), pixel.x, pixel.y).a > 200
+}
