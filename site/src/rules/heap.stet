@@ -106,18 +106,20 @@ fn Heap.apply_loads(self, edit bodies: [Body]) {
 
 fn Heap.press_on_weave(edit self, edit bodies: [Body], tray: Tray) {
   for (index, touch) in @touches {
-    edit body = bodies[index]
-    edit load = @weave_loads[index]
-    velocity = body.velocity - tray.velocity_at(body.position)
-    body.velocity += load.resist(velocity, touch.inward, touch.overlap, weave_friction)
+    velocity = bodies[index].velocity - tray.velocity_at(bodies[index].position)
+    before = @weave_loads[index]
+    load = before.resisting(velocity, touch.inward, touch.overlap, weave_friction)
+    bodies[index].velocity += (load - before).along(touch.inward)
+    @weave_loads[index] = load
   }
 }
 
 fn Heap.press_together(edit self, edit bodies: [Body]) {
   for i, contact in @contacts {
     velocity = bodies[contact.smaller].velocity - bodies[contact.larger].velocity
-    change = @loads[i].resist(velocity, contact.normal, contact.overlap, friction)
-    share_out(edit bodies, contact, change)
+    load = @loads[i].resisting(velocity, contact.normal, contact.overlap, friction)
+    share_out(edit bodies, contact, (load - @loads[i]).along(contact.normal))
+    @loads[i] = load
   }
 }
 
