@@ -29,6 +29,7 @@ test "a full tray is counted exactly" {
 }
 
 test "a toss empties the tray, and the grain comes back with fewer husks" {
+  set_time_limit(120s)
   tab = open_page()
   tab.click("Toss")
   wait(1100ms)
@@ -43,6 +44,7 @@ test "a toss empties the tray, and the grain comes back with fewer husks" {
 }
 
 test "with the breeze turned off, the husks come back too" {
+  set_time_limit(120s)
   tab = open_page()
   tab.type("Breeze", "0")
   expect tab.is_visible("Still")
@@ -52,6 +54,7 @@ test "with the breeze turned off, the husks come back too" {
 }
 
 test "a chore that's asked for during a toss waits its turn" {
+  set_time_limit(120s)
   tab = open_page()
   tab.click("Toss")
   wait(1s)
@@ -62,4 +65,17 @@ test "a chore that's asked for during a toss waits its turn" {
   expect tab.name_of(css(".playing")) == "Jiggle"
   wait(3s)
   expect tab.count(css(".playing")) == 0 and shown(tab, :grit) < 50
+}
+
+test "at every moment of a rub, each coat that has gone is one more kernel and one more husk" {
+  set_time_limit(120s)
+  tab = open_page()
+  tab.click("Rub")
+  for _ in 0..7 {
+    wait(500ms)
+    freed = 40 - shown(tab, :coated)
+    expect shown(tab, :kernel) == 360 + freed and shown(tab, :husk) == 170 + freed
+  }
+
+  expect shown(tab, :coated) < 20
 }

@@ -7,11 +7,13 @@ import ./session
 pub table label(chore: Chore) -> Str {
   :toss   => "Toss"
   :jiggle => "Jiggle"
+  :rub    => "Rub"
 }
 
 table purpose(chore: Chore) -> Str {
   :toss   => "husks blow off"
   :jiggle => "sorts by size"
+  :rub    => "frees kernels"
 }
 
 pub view Controls() {
@@ -42,6 +44,7 @@ view ChoreButton(chore: Chore) {
     match chore {
       :toss => <Icon name={icons.arrows_up_from_line}/>
       :jiggle => <Icon name={icons.move_horizontal}/>
+      :rub => <Icon name={icons.hand}/>
     }
     <span>{label(chore)} <small>{purpose(chore)}</small></span>
   </button>

@@ -1,6 +1,7 @@
 // Draws everything that moves, from the back to the front.
 import browser
 import ../rules/body { Place }
+import ../rules/mitt { Mitt, peg }
 import ../rules/tray { Tray, rim }
 import ../rules/vector { xy }
 import ../rules/world { World }
@@ -8,6 +9,7 @@ import ./basket
 import ./pen { Pen, oval }
 import ./pieces { PieceStamps }
 import ./stamp { Stamp }
+import ./tools
 import ./windmarks
 
 // Its stamps suit a camera with this `scale`.
@@ -16,6 +18,7 @@ pub type Painter {
   pieces: PieceStamps,
   tray_inside: Stamp,
   tray_edge: Stamp,
+  mitt: Stamp,
 }
 
 pub fn Painter.new(scale: F64) -> Painter {
@@ -24,6 +27,7 @@ pub fn Painter.new(scale: F64) -> Painter {
     pieces: PieceStamps(scale),
     tray_inside: Stamp(basket.reach, scale, basket.paint_inside),
     tray_edge: Stamp(basket.reach, scale, basket.paint_edge),
+    mitt: Stamp(tools.mitt_reach, scale, tools.paint_mitt),
   }
 }
 
@@ -36,6 +40,12 @@ pub fn Painter.draw(self, pen: Pen, world: World) {
   @tray_inside.draw(pen, world.tray.position, world.tray.tilt)
   @draw_pieces(pen, world, :tray)
   @tray_edge.draw(pen, world.tray.position, world.tray.tilt)
+  @mitt.draw(pen, world.mitt.position, mitt_angle(world.mitt))
+}
+
+// The mitt swings down to hang by its cuff as it nears the peg.
+fn mitt_angle(mitt: Mitt) -> F64 {
+  -1.55 * max(1.0 - (mitt.position - peg).length() / 110.0, 0.0)
 }
 
 // What's in the air above the rim is drawn with the heap, in front of the tray's far wall.

@@ -19,4 +19,6 @@ pub data Body {
   depth: F64 = 0.0,
   angle: F64 = 0.0,
   spin: F64 = 0.0,
+  // How far the mitt has traveled over it.
+  scuffing: F64 = 0.0,
 }

@@ -4,10 +4,10 @@ import ./tray { home }
 import ./vector { xy }
 import ./world { Grip, World }
 
-pub type Chore = toss | jiggle
+pub type Chore = toss | jiggle | rub
 
 // `x` is where the tray was when the move began.
-pub type Move = toss(x: F64) | jiggle(x: F64)
+pub type Move = toss(x: F64) | jiggle(x: F64) | rub(x: F64)
 
 // The move that does a chore, or none if there's nothing to do it to.
 pub fn plan(chore: Chore, world: World) -> Move? {
@@ -15,6 +15,7 @@ pub fn plan(chore: Chore, world: World) -> Move? {
   match chore {
     :toss => :toss(x)
     :jiggle => :jiggle(x)
+    :rub => :rub(x)
   }
 }
 
@@ -23,6 +24,7 @@ pub fn Move.grip_at(self, seconds: F64) -> Grip? {
   match self {
     :toss(x) => toss(x, seconds)
     :jiggle(x) => jiggle(x, seconds)
+    :rub(x) => rub(x, seconds)
   }
 }
 
@@ -38,4 +40,11 @@ fn jiggle(x: F64, seconds: F64) -> Grip? {
   if seconds >= 3.0 { return none }
   reach = 18.0 * min(2.0 * seconds, 1.0)
   :tray(xy(x + reach * (4.5 * tau * seconds).sin(), home.y))
+}
+
+// The mitt works across the heap in small circles.
+fn rub(x: F64, seconds: F64) -> Grip? {
+  if seconds >= 3.2 { return none }
+  turn = 3.0 * tau * seconds
+  :mitt(xy(x - 200.0 + 125.0 * seconds + 36.0 * turn.sin(), home.y + 76.0 + 5.0 * turn.cos()))
 }

@@ -5,6 +5,7 @@ import ./body { Body, Place, tick_seconds }
 import ./flight { fly }
 import ./harvest
 import ./heap { Heap }
+import ./mitt { Mitt, is_worn_through, peg, split }
 import ./stock { Stock }
 import ./tally { Tally, count_in }
 import ./tray { Tray }
@@ -12,7 +13,7 @@ import ./vector { Vector }
 
 // What the hands are holding, and where they want it. The pointer and the buttons both work through
 // this.
-pub type Grip = nothing | tray(Vector)
+pub type Grip = nothing | tray(Vector) | mitt(Vector)
 
 const settling_ticks = 300
 
@@ -22,6 +23,7 @@ pub type World {
   pub readonly bodies: List<Body>,
   pub readonly tray: Tray = Tray {},
   pub readonly heap: Heap = Heap(),
+  pub readonly mitt: Mitt = Mitt {},
   pub readonly air: Air = Air {},
   pub readonly seconds: F64 = 0.0,
   // How far the wind has traveled.
@@ -41,7 +43,8 @@ pub fn World.new(seed: Int) -> World {
 pub fn World.count(self, place: Place) -> Tally { count_in(place, @stock.kinds, @bodies) }
 
 pub fn World.tick(edit self, grip: Grip, breeze: Breeze) {
-  claim identical(@stock, old @stock)
+  claim if grip is not :mitt(_) { identical(@stock, old @stock) }
+  claim @stock.dealt == old @stock.dealt
   claim never uses Random
 
   @seconds += tick_seconds
@@ -53,8 +56,26 @@ pub fn World.tick(edit self, grip: Grip, breeze: Breeze) {
     tray_x: @tray.position.x,
   }
 
+  @mitt.move_toward(if grip is :mitt(goal) { goal } else { peg })
+  if grip is :mitt(_) { @rub() }
   @heap.tick(edit @bodies, @tray)
   fly_all(edit @bodies, @air, @tray)
+}
+
+fn World.rub(edit self) {
+  claim @stock.dealt == old @stock.dealt
+
+  for index in 0..@bodies.size {
+    if not @mitt.presses(@bodies[index]) { continue }
+    @mitt.scuff(edit @bodies[index])
+    @heap.wake()
+    if @stock.kinds[index] == :coated and is_worn_through(@bodies[index]) {
+      (kernel, husk) = split(@bodies[index])
+      @stock.free_kernel(index)
+      @bodies[index] = kernel
+      @bodies.push(husk)
+    }
+  }
 }
 
 fn fly_all(edit bodies: [Body], air: Air, tray: Tray) {

@@ -1,0 +1,51 @@
+// The leather mitt that rubs coats off.
+import ./body { Body, tick_seconds }
+import ./harvest { coat_thickness, husk_milligrams, husk_radius }
+import ./vector { Vector, xy }
+
+// Where the mitt hangs when it isn't in use.
+pub const peg = xy(70.0, 295.0)
+
+pub data Mitt { position: Vector = peg, velocity: Vector = Vector {} }
+
+pub fn Mitt.move_toward(edit self, goal: Vector) {
+  @velocity = ((goal - @position) * 22.0).limited_to(1100.0)
+  @position += @velocity * tick_seconds
+}
+
+// A mitt that's on the heap presses on all that's under it, right down to the weave.
+pub fn Mitt.presses(self, body: Body) -> Bool {
+  offset = body.position - @position
+  body.place == :tray and offset.x.abs() < 48.0 and -85.0 < offset.y < 20.0
+}
+
+// Drags a piece along a little, and scuffs it.
+pub fn Mitt.scuff(self, edit body: Body) {
+  nearness = 1.0 - (body.position.y - @position.y).abs() / 85.0
+  body.velocity.x += 0.12 * nearness * (@velocity.x.clamp(-130.0, 130.0) - body.velocity.x)
+  body.scuffing += @velocity.length() * tick_seconds
+}
+
+// The heavier a kernel is, the tighter its coat fits.
+pub fn is_worn_through(body: Body) -> Bool { body.scuffing > 4.5 * F64(body.milligrams) }
+
+// The kernel and the husk that a coated kernel comes apart into.
+pub fn split(coated: Body) -> (Body, Body) {
+  claim result.0.milligrams + result.1.milligrams == coated.milligrams
+  claim result.0.place == coated.place and result.1.place == coated.place
+
+  kernel = Body {
+    ..coated,
+    milligrams: coated.milligrams - husk_milligrams,
+    radius: coated.radius - coat_thickness,
+  }
+
+  husk = Body {
+    ..coated,
+    milligrams: husk_milligrams,
+    radius: husk_radius,
+    position: coated.position + xy(0.0, coat_thickness),
+  }
+
+  (kernel, husk)
+}
