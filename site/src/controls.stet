@@ -8,12 +8,14 @@ pub table label(chore: Chore) -> Str {
   :toss   => "Toss"
   :jiggle => "Jiggle"
   :rub    => "Rub"
+  :pick => "Pick"
 }
 
 table purpose(chore: Chore) -> Str {
   :toss   => "husks blow off"
   :jiggle => "sorts by size"
   :rub    => "frees kernels"
+  :pick => "stones on top"
 }
 
 pub view Controls() {
@@ -45,6 +47,7 @@ view ChoreButton(chore: Chore) {
       :toss => <Icon name={icons.arrows_up_from_line}/>
       :jiggle => <Icon name={icons.move_horizontal}/>
       :rub => <Icon name={icons.hand}/>
+      :pick => <Icon name={icons.pointer}/>
     }
     <span>{label(chore)} <small>{purpose(chore)}</small></span>
   </button>

@@ -1,12 +1,13 @@
 // Draws everything that moves, from the back to the front.
 import browser
-import ../rules/body { Place }
+import math { tau }
+import ../rules/body { Body, Place }
 import ../rules/mitt { Mitt, peg }
 import ../rules/tray { Tray, rim }
 import ../rules/vector { xy }
 import ../rules/world { World }
 import ./basket
-import ./pen { Pen, oval }
+import ./pen { Pen, oval, stroke }
 import ./pieces { PieceStamps }
 import ./stamp { Stamp }
 import ./tools
@@ -40,6 +41,7 @@ pub fn Painter.draw(self, pen: Pen, world: World) {
   @tray_inside.draw(pen, world.tray.position, world.tray.tilt)
   @draw_pieces(pen, world, :tray)
   @tray_edge.draw(pen, world.tray.position, world.tray.tilt)
+  for index in world.loose_stones() { draw_ring(pen, world.bodies[index]) }
   @mitt.draw(pen, world.mitt.position, mitt_angle(world.mitt))
 }
 
@@ -48,14 +50,21 @@ fn mitt_angle(mitt: Mitt) -> F64 {
   -1.55 * max(1.0 - (mitt.position - peg).length() / 110.0, 0.0)
 }
 
-// What's in the air above the rim is drawn with the heap, in front of the tray's far wall.
+// A piece that falls past the rim goes behind the tray. Any other in the air is drawn with the heap.
 fn Painter.draw_pieces(self, pen: Pen, world: World, layer: Place) {
   for index, body in world.bodies {
-    is_overhead = body.place == :air and world.tray.locate(body.position).y > rim.y
-    if (if is_overhead { Place.tray } else { body.place }) == layer {
+    is_in_front = body.place == :air and (body.velocity.y > 0.0 or world.tray.locate(body.position).y > rim.y)
+    if (if is_in_front { Place.tray } else { body.place }) == layer {
       @pieces.draw(pen, index, world.stock.kinds[index], body)
     }
   }
+}
+
+// A ring marks a stone that can be picked out.
+fn draw_ring(pen: Pen, stone: Body) {
+  pen.begin_path()
+  pen.arc(stone.position.x, stone.position.y, stone.radius + 5.0, 0, tau)
+  stroke(pen, 1.5, "rgb(255 248 230 / 0.85)")
 }
 
 fn draw_shadow(pen: Pen, tray: Tray) {

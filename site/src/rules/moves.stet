@@ -4,10 +4,10 @@ import ./tray { home }
 import ./vector { xy }
 import ./world { Grip, World }
 
-pub type Chore = toss | jiggle | rub
+pub type Chore = toss | jiggle | rub | pick
 
 // `x` is where the tray was when the move began.
-pub type Move = toss(x: F64) | jiggle(x: F64) | rub(x: F64)
+pub type Move = toss(x: F64) | jiggle(x: F64) | rub(x: F64) | pick(stones: List<Int>)
 
 // The move that does a chore, or none if there's nothing to do it to.
 pub fn plan(chore: Chore, world: World) -> Move? {
@@ -16,6 +16,7 @@ pub fn plan(chore: Chore, world: World) -> Move? {
     :toss => :toss(x)
     :jiggle => :jiggle(x)
     :rub => :rub(x)
+    :pick => if world.loose_stones().is_empty() { none } else { :pick(world.loose_stones()) }
   }
 }
 
@@ -25,6 +26,7 @@ pub fn Move.grip_at(self, seconds: F64) -> Grip? {
     :toss(x) => toss(x, seconds)
     :jiggle(x) => jiggle(x, seconds)
     :rub(x) => rub(x, seconds)
+    :pick(stones) => :stone(try stones.get((seconds / 0.3).to_int_clamped()))
   }
 }
 

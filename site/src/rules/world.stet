@@ -6,6 +6,7 @@ import ./flight { fly }
 import ./harvest
 import ./heap { Heap }
 import ./mitt { Mitt, is_worn_through, peg, split }
+import ./picking { flick, is_uncovered }
 import ./stock { Stock }
 import ./tally { Tally, count_in }
 import ./tray { Tray }
@@ -13,7 +14,7 @@ import ./vector { Vector }
 
 // What the hands are holding, and where they want it. The pointer and the buttons both work through
 // this.
-pub type Grip = nothing | tray(Vector) | mitt(Vector)
+pub type Grip = nothing | tray(Vector) | mitt(Vector) | stone(Int)
 
 const settling_ticks = 300
 
@@ -58,6 +59,7 @@ pub fn World.tick(edit self, grip: Grip, breeze: Breeze) {
 
   @mitt.move_toward(if grip is :mitt(goal) { goal } else { peg })
   if grip is :mitt(_) { @rub() }
+  if grip is :stone(index) { @pick_out(index) }
   @heap.tick(edit @bodies, @tray)
   fly_all(edit @bodies, @air, @tray)
 }
@@ -84,4 +86,20 @@ fn fly_all(edit bodies: [Body], air: Air, tray: Tray) {
     fly(edit body, air)
     if tray.catches(body) { body.place = :tray }
   }
+}
+
+// The stones that have worked their way to the top of the heap.
+pub fn World.loose_stones(self) -> List<Int> {
+  var found = List<Int>()
+  for index, kind in @stock.kinds {
+    if kind == :stone and is_uncovered(@bodies[index], @bodies) { found.push(index) }
+  }
+
+  found
+}
+
+fn World.pick_out(edit self, index: Int) {
+  if not @loose_stones().has(index) { return }
+  flick(edit @bodies[index], @tray)
+  @heap.wake()
 }
