@@ -8,14 +8,16 @@ pub table label(chore: Chore) -> Str {
   :toss   => "Toss"
   :jiggle => "Jiggle"
   :rub    => "Rub"
-  :pick => "Pick"
+  :pick   => "Pick"
+  :scoop  => "Scoop"
 }
 
 table purpose(chore: Chore) -> Str {
   :toss   => "husks blow off"
   :jiggle => "sorts by size"
   :rub    => "frees kernels"
-  :pick => "stones on top"
+  :pick   => "stones on top"
+  :scoop  => "gathers spills"
 }
 
 pub view Controls() {
@@ -48,6 +50,7 @@ view ChoreButton(chore: Chore) {
       :jiggle => <Icon name={icons.move_horizontal}/>
       :rub => <Icon name={icons.hand}/>
       :pick => <Icon name={icons.pointer}/>
+      :scoop => <Icon name={icons.shovel}/>
     }
     <span>{label(chore)} <small>{purpose(chore)}</small></span>
   </button>

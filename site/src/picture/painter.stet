@@ -20,6 +20,7 @@ pub type Painter {
   tray_inside: Stamp,
   tray_edge: Stamp,
   mitt: Stamp,
+  scoop: Stamp,
 }
 
 pub fn Painter.new(scale: F64) -> Painter {
@@ -29,6 +30,7 @@ pub fn Painter.new(scale: F64) -> Painter {
     tray_inside: Stamp(basket.reach, scale, basket.paint_inside),
     tray_edge: Stamp(basket.reach, scale, basket.paint_edge),
     mitt: Stamp(tools.mitt_reach, scale, tools.paint_mitt),
+    scoop: Stamp(tools.scoop_reach, scale, tools.paint_scoop),
   }
 }
 
@@ -42,6 +44,8 @@ pub fn Painter.draw(self, pen: Pen, world: World) {
   @draw_pieces(pen, world, :tray)
   @tray_edge.draw(pen, world.tray.position, world.tray.tilt)
   for index in world.loose_stones() { draw_ring(pen, world.bodies[index]) }
+  @scoop.draw(pen, world.scoop.position, world.scoop.angle())
+  @draw_pieces(pen, world, :scoop)
   @mitt.draw(pen, world.mitt.position, mitt_angle(world.mitt))
 }
 
@@ -50,10 +54,12 @@ fn mitt_angle(mitt: Mitt) -> F64 {
   -1.55 * max(1.0 - (mitt.position - peg).length() / 110.0, 0.0)
 }
 
-// A piece that falls past the rim goes behind the tray. Any other in the air is drawn with the heap.
+// A piece that falls past the rim goes behind the tray. Any other in the air is drawn with the
+// heap.
 fn Painter.draw_pieces(self, pen: Pen, world: World, layer: Place) {
   for index, body in world.bodies {
-    is_in_front = body.place == :air and (body.velocity.y > 0.0 or world.tray.locate(body.position).y > rim.y)
+    is_in_front =
+      body.place == :air and (body.velocity.y > 0.0 or world.tray.locate(body.position).y > rim.y)
     if (if is_in_front { Place.tray } else { body.place }) == layer {
       @pieces.draw(pen, index, world.stock.kinds[index], body)
     }

@@ -23,3 +23,20 @@ pub fn paint_mitt(pen: Pen) {
   pen.set_line_dash([2.5, 4.0])
   curve(pen, xy(-28.0, -7.0), xy(42.0, -19.0), xy(40.0, 5.0), 1.1, "#f4e0b8")
 }
+
+pub const scoop_reach = xy(100.0, 36.0)
+
+// The scoop is carved from one piece of wood, and its lip faces upwind.
+pub fn paint_scoop(pen: Pen) {
+  line(pen, [xy(40.0, 6.0), xy(90.0, 22.0)], 11.0, "#3c2311")
+  line(pen, [xy(40.0, 6.0), xy(90.0, 22.0)], 8.0, "#b98650")
+  pen.begin_path()
+  pen.move_to(-52, 2)
+  pen.bezier_curve_to(-30, -22, 48, -26, 47, 12)
+  pen.fill_style = "#b98650"
+  pen.fill()
+  stroke(pen, 1.5, "#3c2311")
+  curve(pen, xy(-28.0, -7.0), xy(12.0, -16.0), xy(37.0, -2.0), 0.9, "#8a5a2c")
+  oval(pen, xy(-2.5, 7.0), xy(50.0, 11.0), "#dcb078", angle: 0.1)
+  oval(pen, xy(-3.5, 7.0), xy(46.5, 8.5), "#5e3a1c", angle: 0.1)
+}

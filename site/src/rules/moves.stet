@@ -4,10 +4,15 @@ import ./tray { home }
 import ./vector { xy }
 import ./world { Grip, World }
 
-pub type Chore = toss | jiggle | rub | pick
+pub type Chore = toss | jiggle | rub | pick | scoop
 
 // `x` is where the tray was when the move began.
-pub type Move = toss(x: F64) | jiggle(x: F64) | rub(x: F64) | pick(stones: List<Int>)
+pub type Move =
+  | toss(x: F64)
+  | jiggle(x: F64)
+  | rub(x: F64)
+  | pick(stones: List<Int>)
+  | scoop(patch: F64)
 
 // The move that does a chore, or none if there's nothing to do it to.
 pub fn plan(chore: Chore, world: World) -> Move? {
@@ -16,6 +21,7 @@ pub fn plan(chore: Chore, world: World) -> Move? {
     :toss => :toss(x)
     :jiggle => :jiggle(x)
     :rub => :rub(x)
+    :scoop => :scoop(try richest_patch(world))
     :pick => if world.loose_stones().is_empty() { none } else { :pick(world.loose_stones()) }
   }
 }
@@ -26,6 +32,7 @@ pub fn Move.grip_at(self, seconds: F64) -> Grip? {
     :toss(x) => toss(x, seconds)
     :jiggle(x) => jiggle(x, seconds)
     :rub(x) => rub(x, seconds)
+    :scoop(patch) => scoop(patch, seconds)
     :pick(stones) => :stone(try stones.get((seconds / 0.3).to_int_clamped()))
   }
 }
@@ -49,4 +56,21 @@ fn rub(x: F64, seconds: F64) -> Grip? {
   if seconds >= 3.2 { return none }
   turn = 3.0 * tau * seconds
   :mitt(xy(x - 200.0 + 125.0 * seconds + 36.0 * turn.sin(), home.y + 76.0 + 5.0 * turn.cos()))
+}
+
+fn scoop(x: F64, seconds: F64) -> Grip? {
+  if seconds < 0.8 { return :scoop(xy(x + 40.0 - 100.0 * seconds, 0.0)) }
+  if seconds < 2.4 { :nothing } else { none }
+}
+
+// Where the most spilled grain lies, or if there's none, the most of anything.
+fn richest_patch(world: World) -> F64? {
+  wants_grain = world.count(:ground).grain() > 0
+  var spots = List<F64>()
+  for index, body in world.bodies {
+    is_wanted = world.stock.kinds[index].is_grain() or not wants_grain
+    if body.place == :ground and is_wanted { spots.push(body.position.x) }
+  }
+
+  spots.max_by(spot => spots.count(other => (other - spot).abs() < 80.0))
 }

@@ -7,6 +7,7 @@ import ./harvest
 import ./heap { Heap }
 import ./mitt { Mitt, is_worn_through, peg, split }
 import ./picking { flick, is_uncovered }
+import ./scoop { Scoop }
 import ./stock { Stock }
 import ./tally { Tally, count_in }
 import ./tray { Tray }
@@ -14,7 +15,7 @@ import ./vector { Vector }
 
 // What the hands are holding, and where they want it. The pointer and the buttons both work through
 // this.
-pub type Grip = nothing | tray(Vector) | mitt(Vector) | stone(Int)
+pub type Grip = nothing | tray(Vector) | mitt(Vector) | stone(Int) | scoop(Vector)
 
 const settling_ticks = 300
 
@@ -25,6 +26,7 @@ pub type World {
   pub readonly tray: Tray = Tray {},
   pub readonly heap: Heap = Heap(),
   pub readonly mitt: Mitt = Mitt {},
+  pub readonly scoop: Scoop = Scoop {},
   pub readonly air: Air = Air {},
   pub readonly seconds: F64 = 0.0,
   // How far the wind has traveled.
@@ -60,6 +62,12 @@ pub fn World.tick(edit self, grip: Grip, breeze: Breeze) {
   @mitt.move_toward(if grip is :mitt(goal) { goal } else { peg })
   if grip is :mitt(_) { @rub() }
   if grip is :stone(index) { @pick_out(index) }
+  if grip is :scoop(spot) {
+    @scoop.sweep(spot, edit @bodies)
+  } else {
+    @scoop.finish(@tray, edit @bodies)
+  }
+
   @heap.tick(edit @bodies, @tray)
   fly_all(edit @bodies, @air, @tray)
 }
