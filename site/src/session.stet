@@ -1,7 +1,9 @@
 // The world that's on the page, and what's being done to it.
 import ./rules/air { Breeze }
 import ./rules/body { tick_seconds }
+import ./rules/dragging { Drag, Target }
 import ./rules/moves { Chore, Move, plan }
+import ./rules/vector { Vector }
 import ./rules/world { Grip, World }
 
 data Playing { chore: Chore, move: Move, since: F64 }
@@ -9,6 +11,7 @@ data Playing { chore: Chore, move: Move, since: F64 }
 pub var world = World(Random.below(1_000_000))
 pub var breeze: Breeze = 5
 
+var drag: Drag? = none
 var playing: Playing? = none
 var next_chore: Chore? = none
 
@@ -24,12 +27,27 @@ pub fn set_breeze(strength: Breeze) { @breeze = strength }
 // A move that's cut short throws grain everywhere, so a chore waits for the one before it.
 pub fn ask_for(wanted: Chore) { @next_chore = wanted }
 
+// A person's own hands take over from any chore.
+pub fn grab(target: Target, point: Vector) {
+  @drag = Drag(target, point)
+  @playing = none
+  @next_chore = none
+}
+
+pub fn drag_to(point: Vector) {
+  if edit @drag is some(drag) { drag.move_to(point) }
+}
+
+pub fn let_go() {
+  if edit @drag is some(drag) { drag.let_go() }
+}
+
 pub fn advance(seconds: F64) {
   @spare_seconds += seconds
   while @spare_seconds >= tick_seconds {
     @spare_seconds -= tick_seconds
-    if @playing is none { start_next_chore() }
-    grip = next_grip()
+    if @playing is none and @drag is none { start_next_chore() }
+    grip = dragged_grip() else played_grip()
     @world.tick(grip, @breeze)
   }
 }
@@ -41,7 +59,16 @@ fn start_next_chore() {
   @playing = Playing { chore: wanted, move, since: @world.seconds }
 }
 
-fn next_grip() -> Grip {
+fn dragged_grip() -> Grip? {
+  if edit @drag is some(drag) {
+    if drag.next_grip() is some(grip) { return grip }
+  }
+
+  @drag = none
+  none
+}
+
+fn played_grip() -> Grip {
   current = @playing else return :nothing
   if current.move.grip_at(@world.seconds - current.since) is some(grip) { return grip }
   @playing = none

@@ -5,3 +5,12 @@ canvas {
   width: 100%;
   height: 100%;
 }
+
+#floor {
+  touch-action: none;
+  user-select: none;
+}
+
+.can-grab { cursor: grab }
+.can-pick { cursor: pointer }
+.holding { cursor: grabbing }

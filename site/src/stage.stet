@@ -4,11 +4,50 @@ import ./picture/camera { whole_floor }
 import ./picture/painter { Painter }
 import ./picture/pen { fresh_pen }
 import ./picture/scenery { draw_scenery }
-import ./rules/vector { xy }
+import ./rules/dragging { Target, target_at }
+import ./rules/vector { Vector, xy }
 import ./session
 
 var size = xy(1.0, 1.0)
 live camera = whole_floor(@size)
+
+// The id of the pointer that's dragging. Any other is ignored until it lets go.
+var holder: Int? = none
+var hovered: Target? = none
+
+// How many pixels a press may miss by.
+const slack_pixels = 12.0
+
+fn point_of(event: PointerEvent) -> Vector { @camera.to_world(xy(event.x, event.y)) }
+
+fn target_of(event: PointerEvent) -> Target? {
+  target_at(session.world, point_of(event), slack_pixels / @camera.scale)
+}
+
+fn press(event: PointerEvent) {
+  if event.button != 0 or @holder is not none { return }
+  target = target_of(event) else return
+  @holder = event.id
+  session.grab(target, point_of(event))
+}
+
+fn follow(event: PointerEvent) {
+  if @holder == event.id { session.drag_to(point_of(event)) } else { @hovered = target_of(event) }
+}
+
+fn release(pointer: Int) {
+  if @holder != pointer { return }
+  @holder = none
+  session.let_go()
+}
+
+// A button that's let go in another window may never be reported.
+task release_on_blur {
+  loop {
+    await Window.wait_for(["blur"])
+    if @holder is some(pointer) { release(pointer) }
+  }
+}
 
 fn measure(element: HTMLElement) {
   box = element.get_bounding_client_rect()
@@ -49,7 +88,14 @@ pub view Stage() {
       id="floor"
       role="img"
       aria-label="A tray of grain, held over a threshing floor"
+      class.holding={@holder is not none}
+      class.can-grab={@hovered is not none}
+      class.can-pick={@hovered is some(:stone(_))}
       on.mount={await animate(element)}
+      on.pointerdown={press(event)}
+      on.pointermove={follow(event)}
+      on.pointerup={release(event.id)}
+      on.pointercancel={release(event.id)}
     ></canvas>
   </div>
 }

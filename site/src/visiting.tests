@@ -29,3 +29,9 @@ pub fn is_drawn(tab: BrowserTab, point: Vector) -> Bool {
   pixel = on_screen(tab, point)
   tab.color_at(floor(), pixel.x, pixel.y).a > 200
 }
+
+// Moves the pointer to a point of the world.
+pub fn point(tab: BrowserTab, x: F64, y: F64) {
+  pixel = on_screen(tab, xy(x, y))
+  tab.point_at(floor(), pixel.x, pixel.y)
+}

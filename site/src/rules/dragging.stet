@@ -1,0 +1,54 @@
+// What a press takes hold of, and how a drag leads the hands.
+import ./body { tick_seconds }
+import ./tray { headroom, rim }
+import ./vector { Vector }
+import ./world { Grip, World }
+
+// `offset` leads from the pointer to the tray, so that the tray doesn't jump when it's grabbed.
+pub type Target = tray(offset: Vector) | mitt | stone(Int) | ground
+
+// `slack` is how far a press may miss a small thing by.
+pub fn target_at(world: World, point: Vector, slack: F64) -> Target? {
+  nearest = world.loose_stones().min_by(index => (world.bodies[index].position - point).length())
+  if nearest is some(index) {
+    stone = world.bodies[index]
+    if (stone.position - point).length() < stone.radius + slack { return :stone(index) }
+  }
+
+  if (world.mitt.position - point).length() < 42.0 + slack { return :mitt }
+  at = world.tray.locate(point)
+  if at.x.abs() < rim.x + 40.0 and -30.0 < at.y < rim.y + headroom + 30.0 {
+    return :tray(world.tray.position - point)
+  }
+
+  if point.y < 100.0 { :ground } else { none }
+}
+
+// A flick or a tap can be over within one frame, so the hands follow through for a moment.
+const follow_through_seconds = 0.22
+
+// `hand` chases `pointer` a little at a time, so that a fast sweep skips none of the ground.
+pub type Drag { target: Target, pointer: Vector, hand: Vector, seconds_left: F64? = none }
+
+pub fn Drag.new(target: Target, point: Vector) -> Drag {
+  Drag { target, pointer: point, hand: point }
+}
+
+pub fn Drag.move_to(edit self, point: Vector) { @pointer = point }
+pub fn Drag.let_go(edit self) { @seconds_left = follow_through_seconds }
+
+// The grip for the next tick, or none once the drag is over.
+pub fn Drag.next_grip(edit self) -> Grip? {
+  if @seconds_left is some(left) {
+    if left <= 0.0 { return none }
+    @seconds_left = left - tick_seconds
+  }
+
+  @hand += (@pointer - @hand).limited_to(40.0)
+  match @target {
+    :tray(offset) => :tray(@hand + offset)
+    :mitt => :mitt(@hand)
+    :stone(index) => :stone(index)
+    :ground => :scoop(@hand)
+  }
+}
