@@ -26,7 +26,12 @@ main {
 
 .scene > header {
   position: absolute;
-  inset: 1.1rem auto auto 1.5rem;
+  inset: 1.1rem 17rem auto 1.5rem;
+  display: flex;
+  flex-wrap: wrap;
+  align-items: center;
+  gap: 0.5rem 1.5rem;
+  pointer-events: none;
 }
 
 h1 {
@@ -40,4 +45,8 @@ main > footer {
   gap: 0.6rem;
   padding: 0.7rem 1rem 0.9rem;
   border-top: 1px solid #4a3526;
+}
+
+.toasts {
+  --toasts-inset: auto 1rem 11rem auto;
 }

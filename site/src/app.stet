@@ -1,7 +1,11 @@
+import widgets/dialog
+import widgets/toasts
+import ./coach { Coach, Verdict }
 import ./controls { Controls }
 import ./purity { Purity }
 import ./session
 import ./stage { Stage }
+import ./toolbar { Toolbar }
 
 view Page() {
   <main class="dark">
@@ -9,11 +13,16 @@ view Page() {
       <Stage/>
       <header>
         <h1>"The Winnowing Tray"</h1>
+        <Toolbar/>
       </header>
       <Purity tally={session.in_tray}/>
+      <Verdict/>
     </div>
     <footer>
+      <Coach/>
       <Controls/>
     </footer>
+    <dialog.ConfirmDialog/>
+    <toasts.ToastList/>
   </main>
 }

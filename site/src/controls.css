@@ -30,6 +30,11 @@ button:hover {
   background: #463226;
 }
 
+button.advised {
+  border-color: var(--gold);
+  box-shadow: 0 0 12px rgb(240 189 88 / 0.3);
+}
+
 button.playing {
   border-color: var(--gold);
   background: #5a3d1e;

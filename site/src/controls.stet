@@ -42,6 +42,7 @@ pub view Controls() {
 view ChoreButton(chore: Chore) {
   <button
     aria-label={label(chore)}
+    class.advised={session.advice == :next(chore)}
     class.playing={session.chore == chore}
     on.click={session.ask_for(chore)}
   >

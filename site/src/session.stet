@@ -1,4 +1,6 @@
 // The world that's on the page, and what's being done to it.
+import widgets/toasts
+import ./rules/advice { advise }
 import ./rules/air { Breeze }
 import ./rules/body { tick_seconds }
 import ./rules/dragging { Drag, Target }
@@ -8,9 +10,11 @@ import ./rules/world { Grip, World }
 
 data Playing { chore: Chore, move: Move, since: F64 }
 
-pub var world = World(Random.below(1_000_000))
+pub var world = new_world()
 pub var breeze: Breeze = 5
+pub var last_chore: Chore? = none
 
+var has_begun = false
 var drag: Drag? = none
 var playing: Playing? = none
 var next_chore: Chore? = none
@@ -21,6 +25,19 @@ var spare_seconds = 0.0
 
 pub live in_tray = @world.count(:tray)
 pub live chore = @playing?.chore
+pub live advice = advise(@world)
+pub live has_work_to_lose = @has_begun and @advice is not :clean(_, 0)
+
+fn new_world() -> World { World(Random.below(1_000_000)) }
+
+pub fn start_over() {
+  @world = new_world()
+  @has_begun = false
+  @last_chore = none
+  @drag = none
+  @playing = none
+  @next_chore = none
+}
 
 pub fn set_breeze(strength: Breeze) { @breeze = strength }
 
@@ -29,6 +46,8 @@ pub fn ask_for(wanted: Chore) { @next_chore = wanted }
 
 // A person's own hands take over from any chore.
 pub fn grab(target: Target, point: Vector) {
+  @has_begun = true
+  @last_chore = target.chore()
   @drag = Drag(target, point)
   @playing = none
   @next_chore = none
@@ -55,8 +74,21 @@ pub fn advance(seconds: F64) {
 fn start_next_chore() {
   wanted = @next_chore else return
   @next_chore = none
-  move = plan(wanted, @world) else return
+  move = plan(wanted, @world) else {
+    toasts.show(excuse(wanted))
+    return
+  }
+
+  @has_begun = true
+  @last_chore = wanted
   @playing = Playing { chore: wanted, move, since: @world.seconds }
+}
+
+// Only scooping and picking can have nothing to work on.
+fn excuse(wanted: Chore) -> Str {
+  if wanted == :scoop { return "There's nothing on the ground to scoop." }
+  if @in_tray.stones == 0 { return "There are no stones in the tray." }
+  "No stone is on top yet. Jiggle to bring them up."
 }
 
 fn dragged_grip() -> Grip? {

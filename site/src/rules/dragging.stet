@@ -1,11 +1,22 @@
 // What a press takes hold of, and how a drag leads the hands.
 import ./body { tick_seconds }
+import ./moves { Chore }
 import ./tray { headroom, rim }
 import ./vector { Vector }
 import ./world { Grip, World }
 
 // `offset` leads from the pointer to the tray, so that the tray doesn't jump when it's grabbed.
 pub type Target = tray(offset: Vector) | mitt | stone(Int) | ground
+
+// The chore that dragging it does. The tray could be tossed or jiggled.
+pub fn Target.chore(self) -> Chore? {
+  match self {
+    :tray(_) => none
+    :mitt => :rub
+    :stone(_) => :pick
+    :ground => :scoop
+  }
+}
 
 // `slack` is how far a press may miss a small thing by.
 pub fn target_at(world: World, point: Vector, slack: F64) -> Target? {

@@ -21,6 +21,7 @@ pub type Heap {
   loads: List<Load> = [],
   touches: List<(Int, Touch)> = [],
   weave_loads: List<Load> = [],
+  piece_count: Int = 0,
   seconds_at_rest: F64 = 0.0,
   // How fast the pieces are sliding over each other, on average.
   pub readonly stir: F64 = 0.0,
@@ -30,12 +31,15 @@ pub fn Heap.new() -> Heap { Heap {} }
 
 // A heap that has come to rest is left alone, so that an idle page does little work.
 pub fn Heap.tick(edit self, edit bodies: [Body], tray: Tray) {
-  is_moving = bodies.any(body => body.place == :tray and body.velocity.length() > 15.0)
-  if is_moving or tray.velocity.length() > 0.1 { @wake() }
+  piece_count = bodies.count(body => body.place == :tray)
+  is_moving = bodies.any(body => body.place == :tray and body.velocity.length() > 40.0)
+  if is_moving or piece_count != @piece_count or tray.velocity.length() > 0.1 { @wake() }
+  @piece_count = piece_count
   @seconds_at_rest += tick_seconds
-  if @seconds_at_rest < 0.5 { @jostle(edit bodies, tray) } else { @stir = 0.0 }
+  if @is_at_rest() { @stir = 0.0 } else { @jostle(edit bodies, tray) }
 }
 
+pub fn Heap.is_at_rest(self) -> Bool { @seconds_at_rest >= 0.7 }
 pub fn Heap.wake(edit self) { @seconds_at_rest = 0.0 }
 
 fn Heap.jostle(edit self, edit bodies: [Body], tray: Tray) {
@@ -47,11 +51,12 @@ fn Heap.jostle(edit self, edit bodies: [Body], tray: Tray) {
     @press_together(edit bodies)
   }
 
+  shaking = tray.velocity.length()
   var sliding = 0.0
   for contact in @contacts {
     speed = roll(edit bodies, contact)
     sliding += speed
-    sift(edit bodies, contact, @stir + speed)
+    sift(edit bodies, contact, min(@stir + speed, shaking))
     push_apart(edit bodies, contact)
   }
 
@@ -172,9 +177,10 @@ fn move_on(edit body: Body, tray: Tray) {
     // The weave sags in a toss, and so throws the heap a little toward its middle.
     body.velocity.x -= 0.0001 * (body.position.x - tray.position.x) * max(body.velocity.y, 0.0)
     take_off(edit body)
+  } else if tray.lets_through(body) {
+    take_off(edit body)
   } else if tray.touch(body) is some(touch) {
     body.position += touch.inward * max(touch.overlap, 0.0)
-    if tray.lets_through(body) { take_off(edit body) }
   }
 
   // The weave is rough and gives a little, so nothing skates far across it.

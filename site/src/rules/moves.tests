@@ -1,4 +1,4 @@
-import ./playing { play, positions_of }
+import ./playing { hold, let_fall, play, positions_of }
 import ./world { World }
 
 test "a toss in a steady breeze blows off many husks, and keeps nearly all the grain" {
@@ -16,10 +16,14 @@ test "a toss in still air separates next to nothing" {
 
 test "the fan is graded, with every spilled kernel upwind of most of the husks" {
   var world = World(1)
-  play(edit world, :toss(home.x), breeze: 10)
+
+  // The tray is pulled from under the curtain, so that much of the grain spills.
+  hold(edit world, :tray(home + xy(0.0, 150.0)), 0.6)
+  hold(edit world, :tray(xy(0.0, 45.0)), 3.0)
+  let_fall(edit world)
   kernels = positions_of(world, :kernel, :ground).map(i => world.bodies[i].position.x)
   husks = positions_of(world, :husk, :ground).map(i => world.bodies[i].position.x).sorted()
-  expect not kernels.is_empty()
+  expect kernels.size > 50
   expect kernels.all(x => x < husks[husks.size / 10])
 }
 

@@ -13,9 +13,8 @@ pub const rim =
 // A heap may stand this far above the rim, and still be in the tray.
 pub const headroom = 26.0
 
-// The weave has a gap at each stake, which only a piece under this radius fits through.
+// Only a piece under this radius fits through the gaps in the weave.
 pub const gap_radius = 2.0
-const stake_spacing = 24.0
 
 pub const home = xy(400.0, 120.0)
 
@@ -85,22 +84,27 @@ pub data Touch { inward: Vector, overlap: F64 }
 // However far a piece has sunk into the weave, it's pushed back inside, so none can be knocked
 // through.
 pub fn Tray.touch(self, body: Body) -> Touch? {
-  at = @locate(body.position)
-  to_center = xy(at.x.clamp(-flat_half_width, flat_half_width), bend_radius) - at
+  to_center = @toward_center(body)
   distance = to_center.length()
   overlap = distance + body.radius - bend_radius
   if overlap < -0.5 { return none }
-  Touch {
-    inward: (@across * to_center.x + @across.quarter_turn() * to_center.y) / distance,
-    overlap,
-  }
+  inward = (@across * to_center.x + @across.quarter_turn() * to_center.y) / distance
+  Touch { inward, overlap }
 }
 
-// Whether a piece that's touching the weave drops through it. One that lies still stays wedged.
+// All of the weave is `bend_radius` from a line above the floor. This leads from a piece to that
+// line.
+fn Tray.toward_center(self, body: Body) -> Vector {
+  at = @locate(body.position)
+  xy(at.x.clamp(-flat_half_width, flat_half_width), bend_radius) - at
+}
+
+// Whether a piece drops between the last few layers, and out through the weave. It stays wedged
+// unless the tray is being shaken, and even then it has to meet a gap at just the right angle.
 pub fn Tray.lets_through(self, body: Body) -> Bool {
   claim if result { body.radius < gap_radius }
 
-  if not (body.radius < gap_radius) { return false }
-  is_over_gap = @locate(body.position).x.floor_mod(stake_spacing) < body.radius
-  is_over_gap and (body.velocity - @velocity).dot(@across).abs() > 110.0
+  if not (body.radius < gap_radius and @velocity.x.abs() > 40.0) { return false }
+  is_near_weave = bend_radius - @toward_center(body).length() < 16.0
+  is_near_weave and (body.angle + body.position.x).floor_mod(1.0) < 0.006
 }

@@ -17,7 +17,8 @@ import ./vector { Vector }
 // this.
 pub type Grip = nothing | tray(Vector) | mitt(Vector) | stone(Int) | scoop(Vector)
 
-const settling_ticks = 300
+// A new heap comes to rest well within this, and the ticks after that cost next to nothing.
+const settling_ticks = 1200
 
 // A piece has the same position in `stock.kinds` and in `bodies`.
 pub type World {
@@ -107,7 +108,5 @@ pub fn World.loose_stones(self) -> List<Int> {
 }
 
 fn World.pick_out(edit self, index: Int) {
-  if not @loose_stones().has(index) { return }
-  flick(edit @bodies[index], @tray)
-  @heap.wake()
+  if @loose_stones().has(index) { flick(edit @bodies[index], @tray) }
 }

@@ -1,0 +1,48 @@
+// The words that say what to try next, and why it works.
+import ./rules/moves { Chore }
+import ./session
+
+table instruction(chore: Chore) -> Str {
+  :toss   => "Grab the tray and flick it upward, or press Toss. The breeze will take the husks."
+  :jiggle => "Shake the tray from side to side, or press Jiggle, to shift the grit and stones."
+  :rub    => "Take the mitt off the pole and scrub the green-coated kernels, or press Rub."
+  :pick   => "A ringed stone has reached the top. Tap it to flick it out, or press Pick."
+  :scoop  => "All your grain is on the ground. Drag along the ground to gather it, or press Scoop."
+}
+
+table lesson(chore: Chore) -> Str {
+  :toss   => "A husk is as big as a kernel but far lighter, so the air soon stops it and carries it off."
+  :jiggle => "Small pieces drop into the gaps, so stones ride up and grit sifts out through the weave."
+  :rub    => "Each coat that wears through leaves one kernel and one husk."
+  :pick   => "Stones are too heavy for the wind and too big for the weave, so they go by hand."
+  :scoop  => "Heavy pieces land near and light ones far, so you can take the grain and leave the chaff."
+}
+
+pub view Coach() {
+  <p id="coach" role="status">
+    match (session.advice, session.last_chore) {
+      (:next(chore), _) => "{instruction(chore)}"
+      (:watch, some(chore)) => "{lesson(chore)}"
+      (
+        :watch,
+        none,
+      ) => "Flick up to toss and shake sideways to jiggle. Keep the tray under the grain."
+      (
+        :clean(_, 0),
+        _,
+      ) => "That's ready for the mill. Start a new tray, or scoop it all back and go again."
+      (:clean(_, _), _) => "There's still grain on the ground. Drag along it there, or press Scoop."
+    }
+  </p>
+}
+
+pub view Verdict() {
+  if session.advice is :clean(kept, spilled) {
+    <div id="verdict">
+      <h2>
+        if spilled == 0 { "Not a kernel lost" } else { "Clean grain" }
+      </h2>
+      <p>"You have {kept} of {kept + spilled} kernels, and nothing else."</p>
+    </div>
+  }
+}

@@ -1,0 +1,30 @@
+// What an old hand would say to do next.
+import ./moves { Chore }
+import ./tally { Tally }
+import ./world { World }
+
+// `kept` and `spilled` count the grain that's in the tray and on the ground.
+pub type Advice = watch | next(Chore) | clean(kept: Int, spilled: Int)
+
+// With more husks than this, it's hard to see anything else.
+const many_husks = 50
+
+pub fn advise(world: World) -> Advice {
+  is_settled = world.heap.is_at_rest() and world.bodies.all(body => body.place is :tray | :ground)
+  if not is_settled { return :watch }
+  judge(world.count(:tray), world.count(:ground), not world.loose_stones().is_empty())
+}
+
+fn judge(tray: Tally, ground: Tally, has_loose_stone: Bool) -> Advice {
+  claim (result is :clean(_, _)) == (tray.kernels > 0 and tray.kernels == tray.total())
+
+  if tray.is_clean() { return :clean(tray.kernels, ground.grain()) }
+  if tray.grain() == 0 { return :next(:scoop) }
+  if tray.husks > many_husks { return :next(:toss) }
+  if tray.grit > 0 { return :next(:jiggle) }
+  if tray.stones > 0 {
+    return :next(if has_loose_stone { :pick } else { :jiggle })
+  }
+
+  if tray.coated > 0 { :next(:rub) } else { :next(:toss) }
+}
