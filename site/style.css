@@ -50,3 +50,14 @@ main > footer {
 .toasts {
   --toasts-inset: auto 1rem 11rem auto;
 }
+
+.kind-kernel { --kind: #f0ab35 }
+.kind-coated { --kind: #95ad4a }
+.kind-husk { --kind: #efe4bd }
+.kind-grit { --kind: #a9b5c4 }
+.kind-stone { --kind: #73839c }
+
+dialog.roomy {
+  width: min(42rem, 100vw - 1.5rem);
+  max-width: none;
+}

@@ -32,11 +32,9 @@ strong {
   background: rgb(255 255 255 / 0.1);
 }
 
-.share-kernel { background: #f0ab35 }
-.share-coated { background: #95ad4a }
-.share-husk { background: #efe4bd }
-.share-grit { background: #9ca9ba }
-.share-stone { background: #66748a }
+.shares span {
+  background: var(--kind);
+}
 
 ul {
   display: grid;

@@ -22,7 +22,7 @@ pub view Purity(tally: Tally) {
     </div>
     <div class="shares" aria-hidden="true">
       for kind in Kind.all {
-        <span class="share-{kind.name}" style.flex-grow="{tally.count(kind)}"></span>
+        <span class="kind-{kind.name}" style.flex-grow="{tally.count(kind)}"></span>
       }
     </div>
     <ul id="counts">

@@ -1,10 +1,12 @@
 // The canvases that the world is drawn on.
 import browser
+import ./fan_labels { FanLabels }
 import ./picture/camera { whole_floor }
 import ./picture/painter { Painter }
 import ./picture/pen { fresh_pen }
 import ./picture/scenery { draw_scenery }
 import ./rules/dragging { Target, target_at }
+import ./rules/fan { bands }
 import ./rules/vector { Vector, xy }
 import ./session
 
@@ -97,5 +99,6 @@ pub view Stage() {
       on.pointerup={release(event.id)}
       on.pointercancel={release(event.id)}
     ></canvas>
+    <FanLabels bands={bands(session.world)} camera={@camera}/>
   </div>
 }

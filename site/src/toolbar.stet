@@ -16,8 +16,9 @@ action start_over() {
   session.start_over()
 }
 
-pub view Toolbar() {
+pub view Toolbar(on.count) {
   <div class="toolbar">
+    <button on.click={on.count()}><Icon name={icons.tally_5}/><span>"Count"</span></button>
     <button on.click={start_over()}><Icon name={icons.rotate_ccw}/><span>"New tray"</span></button>
   </div>
 }

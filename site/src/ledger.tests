@@ -1,0 +1,44 @@
+import test_tabs { css, wait }
+import ./rules/vector { xy }
+import ./visiting { on_screen, open_page, shown }
+
+with test_tabs
+
+test "the count accounts for every piece after a rub, even in the middle of a toss" {
+  set_time_limit(120s)
+  tab = open_page()
+  tab.click("Rub")
+  wait(3500ms)
+  coated = shown(tab, :coated)
+  (kernels, husks) = (400 - coated, 210 - coated)
+  tab.click("Toss")
+  wait(1100ms)
+  tab.click("Count")
+  expect tab.has_text(css("#rubbed"), "rubbed off {40 - coated} coats")
+  expect tab.texts(css("tbody tr")) == [
+    "Kernels 0 {kernels} 0 {kernels} 360",
+    "Coated kernels 0 {coated} 0 {coated} 40",
+    "Husks 0 {husks} 0 {husks} 170",
+    "Grit 0 60 0 60 60",
+    "Stones 0 5 0 5 5",
+  ]
+}
+
+test "the fan's marks count what has left the tray, with grit under it and husks downwind" {
+  set_time_limit(120s)
+  tab = open_page()
+  expect tab.count(css("#fan li")) == 0
+  tab.click("Jiggle")
+  wait(1s)
+  tab.click("Toss")
+  wait(8s)
+  (grit, husks) = (60 - shown(tab, :grit), 170 - shown(tab, :husk))
+  expect tab.texts(css("#fan .kind-grit span, #fan .kind-husk span"))
+    == ["{grit} grit", "{husks} husks"]
+
+  far_rim = on_screen(tab, xy(640.0, 0.0)).x
+  grit_mark = tab.bounding_box(css("#fan .kind-grit i"))
+  expect grit_mark.x + grit_mark.width < far_rim < tab.bounding_box(css("#fan .kind-husk i")).x
+  tab.click("Count")
+  expect tab.texts(css("tbody tr"))[2] == "Husks {170 - husks} 0 {husks} 170 170"
+}
