@@ -25,7 +25,9 @@ view Page() {
       <Coach/>
       <Controls/>
     </footer>
-    if @is_counting { <Ledger world={session.world} on.close={@is_counting = false}/> }
+    if @is_counting {
+      <Ledger world={session.world} on.close={@is_counting = false}/>
+    }
     <dialog.ConfirmDialog/>
     <toasts.ToastList/>
   </main>

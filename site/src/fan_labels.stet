@@ -19,7 +19,11 @@ pub view FanLabels(bands: List<Band>, camera: Camera) {
   <ul id="fan" aria-label="On the ground">
     for index, band in @in_view key band.kind {
       <li class="kind-{band.kind.name}">
-        <i style.left="{across(camera, band.from)}px" style.width="{(band.to - band.from) * camera.scale}px" style.bottom="{24 + 3 * index}px"></i>
+        <i
+          style.left="{across(camera, band.from)}px"
+          style.width="{(band.to - band.from) * camera.scale}px"
+          style.bottom="{24 + 3 * index}px"
+        ></i>
         <span style.left="{@spots[index]}px">{band.label()}</span>
       </li>
     }

@@ -3,7 +3,7 @@ import ../rules/air { floor_width }
 import ../rules/vector { Vector, xy }
 
 // How much of the ground shows in front of the tray.
-const foreground = 105.0
+const foreground = 120.0
 
 // `size` and `origin` are in the screen's pixels, and `origin` is where the world's (0, 0) is
 // drawn.
@@ -30,5 +30,5 @@ pub fn Camera.to_world(self, pixel: Vector) -> Vector {
 
 pub fn Camera.to_screen(self, point: Vector) -> Vector { @origin + xy(point.x, -point.y) * @scale }
 
-expect whole_floor(xy(700.0, 340.0)).to_screen(xy(1400.0, 575.0)) == xy(700.0, 0.0)
-expect whole_floor(xy(900.0, 340.0)).to_world(xy(100.0, 340.0)) == xy(0.0, -105.0)
+expect whole_floor(xy(700.0, 340.0)).to_screen(xy(1400.0, 560.0)) == xy(700.0, 0.0)
+expect whole_floor(xy(900.0, 340.0)).to_world(xy(100.0, 340.0)) == xy(0.0, -120.0)

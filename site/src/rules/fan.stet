@@ -48,5 +48,8 @@ pub fn spread_out(middles: [F64], label_width: F64, room: F64) -> List<F64> {
 }
 
 expect band(:husk, []) is none
-expect band(:husk, [900.0, 5.0, 3.0, 4.0, 9.0, 8.0, 7.0, 6.0, 2.0, 0.0]) == Band { kind: :husk, count: 10, from: 2.0, to: 9.0 }
+
+expect band(:husk, [900.0, 5.0, 3.0, 4.0, 9.0, 8.0, 7.0, 6.0, 2.0, 0.0])
+  == Band { kind: :husk, count: 10, from: 2.0, to: 9.0 }
+
 expect spread_out([0.0, 1.0, 50.0, 99.0, 100.0], 10.0, 100.0) == [5.0, 15.0, 50.0, 85.0, 95.0]

@@ -33,7 +33,7 @@ pub fn fly(edit body: Body, air: Air) {
   body.angle += body.spin * tick_seconds
 
   // A spinning piece veers across the wind as it goes, which is what spreads the fall into a fan.
-  body.depth += body.spin / fastest_spin * (0.075 * step.x - 0.1 * step.y)
+  body.depth += body.spin / fastest_spin * (0.05 * step.x - 0.1 * step.y)
   if body.position.y <= 0.0 { meet_ground(edit body) }
 }
 

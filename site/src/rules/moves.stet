@@ -45,9 +45,10 @@ fn toss(x: F64, seconds: F64) -> Grip? {
   none
 }
 
+// The shaking swells and dies away, so that the tray ends where it began.
 fn jiggle(x: F64, seconds: F64) -> Grip? {
   if seconds >= 3.0 { return none }
-  reach = 18.0 * min(2.0 * seconds, 1.0)
+  reach = 18.0 * min(2.0 * seconds, 1.0) * (4.0 * (2.85 - seconds)).clamp(0.0, 1.0)
   :tray(xy(x + reach * (4.5 * tau * seconds).sin(), home.y))
 }
 
@@ -55,7 +56,7 @@ fn jiggle(x: F64, seconds: F64) -> Grip? {
 fn rub(x: F64, seconds: F64) -> Grip? {
   if seconds >= 3.2 { return none }
   turn = 3.0 * tau * seconds
-  :mitt(xy(x - 200.0 + 125.0 * seconds + 36.0 * turn.sin(), home.y + 76.0 + 5.0 * turn.cos()))
+  :mitt(xy(x - 200.0 + 125.0 * seconds + 36.0 * turn.sin(), home.y + 68.0 + 5.0 * turn.cos()))
 }
 
 fn scoop(x: F64, seconds: F64) -> Grip? {

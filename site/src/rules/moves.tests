@@ -33,3 +33,9 @@ test "the same throw lands every piece in the same place" {
   play(edit second, :toss(home.x))
   expect first.bodies == second.bodies
 }
+
+test "a chore leaves the tray where it was" {
+  var world = World(1)
+  play(edit world, each(Move.toss(home.x), Move.jiggle(home.x)))
+  expect (world.tray.position - home).length() < 1.0
+}

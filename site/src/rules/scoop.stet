@@ -5,7 +5,7 @@ import ./tray { Tray, headroom, rim }
 import ./vector { Vector, heading, xy }
 
 // Where the scoop lies when it isn't in use.
-pub const resting_place = xy(1290.0, -62.0)
+pub const resting_place = xy(270.0, -50.0)
 
 // It takes a whole strip of the fan, from front to back, and this far to each side.
 pub const strip_reach = 42.0
