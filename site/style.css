@@ -61,3 +61,29 @@ dialog.roomy {
   width: min(42rem, 100vw - 1.5rem);
   max-width: none;
 }
+
+@media (max-width: 640px), (max-height: 520px) {
+  h1 { font-size: 1.3rem }
+
+  .scene > header {
+    inset: 0.6rem 0.6rem auto;
+    gap: 0.3rem 0.6rem;
+  }
+
+  main > footer {
+    gap: 0.4rem;
+    padding: 0.4rem 0.6rem 0.5rem;
+  }
+}
+
+@media (max-width: 640px) {
+  h1 {
+    font-size: min(1.3rem, 4.4vw);
+    line-height: 1;
+  }
+
+  .scene > header {
+    flex-wrap: nowrap;
+    justify-content: space-between;
+  }
+}

@@ -33,3 +33,13 @@
 @keyframes rise {
   from { opacity: 0 }
 }
+
+/* Room is kept for a second line, so that the picture doesn't jump when the words change. */
+@media (max-width: 900px) {
+  #coach { min-height: 2lh }
+}
+
+@media (max-width: 640px), (max-height: 520px) {
+  #coach { font-size: 0.92rem }
+  #verdict { top: max(32%, 7rem) }
+}

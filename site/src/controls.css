@@ -69,3 +69,24 @@ small {
   margin-inline-start: auto;
   text-align: end;
 }
+
+@media (max-width: 760px), (max-height: 520px) {
+  button small { display: none }
+  .chores { flex: 1 1 24rem }
+  .controls { column-gap: 1rem }
+}
+
+@media (max-width: 640px) {
+  button {
+    flex-direction: column;
+    gap: 0.2rem;
+    font-size: 0.9rem;
+  }
+
+  .breeze {
+    width: 100%;
+    grid-template-columns: auto 1fr;
+    align-items: center;
+    gap: 0.8rem;
+  }
+}

@@ -62,3 +62,28 @@ canvas {
 b {
   margin-inline-start: auto;
 }
+
+@media (max-width: 640px), (max-height: 520px) {
+  section {
+    inset: 0.6rem 0.6rem auto auto;
+    display: grid;
+    width: 20rem;
+    grid-template-columns: 1fr 1fr;
+    align-items: center;
+    gap: 0 0.7rem;
+    padding: 0.4rem 0.7rem;
+    font-size: 0.75rem;
+    line-height: 1.3;
+  }
+
+  strong { font-size: 2rem }
+  ul { grid-area: 1 / 2 / 3; gap: 0 }
+  canvas { width: 21px; height: 16px }
+}
+
+@media (max-width: 640px) {
+  section {
+    inset: 3.4rem 0.6rem auto;
+    width: auto;
+  }
+}

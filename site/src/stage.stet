@@ -1,7 +1,6 @@
 // The canvases that the world is drawn on.
 import browser
 import ./fan_labels { FanLabels }
-import ./picture/camera { whole_floor }
 import ./picture/painter { Painter }
 import ./picture/pen { fresh_pen }
 import ./picture/scenery { draw_scenery }
@@ -9,9 +8,9 @@ import ./rules/dragging { Target, target_at }
 import ./rules/fan { bands }
 import ./rules/vector { Vector, xy }
 import ./session
+import ./viewpoint
 
-var size = xy(1.0, 1.0)
-live camera = whole_floor(@size)
+live camera = viewpoint.camera
 
 // The id of the pointer that's dragging. Any other is ignored until it lets go.
 var holder: Int? = none
@@ -53,7 +52,7 @@ task release_on_blur {
 
 fn measure(element: HTMLElement) {
   box = element.get_bounding_client_rect()
-  @size = xy(box.width, box.height)
+  viewpoint.resize(xy(box.width, box.height))
 }
 
 fn follow_size(element: HTMLElement) {
@@ -80,6 +79,7 @@ fn animate(canvas: HTMLCanvasElement) {
     // A hidden tab gets no frames, so a long gap counts as a short one.
     session.advance(min(now - last_frame, 100.0) / 1000.0)
     last_frame = now
+    if @holder is none { viewpoint.keep_in_view(session.world.tray.position.x) }
   }
 }
 

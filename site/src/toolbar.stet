@@ -2,6 +2,7 @@
 import icons { Icon }
 import widgets/dialog
 import ./session
+import ./viewpoint
 
 action start_over() {
   skip if running
@@ -18,7 +19,15 @@ action start_over() {
 
 pub view Toolbar(on.count) {
   <div class="toolbar">
-    <button on.click={on.count()}><Icon name={icons.tally_5}/><span>"Count"</span></button>
-    <button on.click={start_over()}><Icon name={icons.rotate_ccw}/><span>"New tray"</span></button>
+    <Tool label="Close up" aria-pressed={viewpoint.is_close} on.click={viewpoint.toggle()}>
+      <Icon name={icons.zoom_in}/>
+    </Tool>
+    <Tool label="Count" on.click={on.count()}><Icon name={icons.tally_5}/></Tool>
+    <Tool label="New tray" on.click={start_over()}><Icon name={icons.rotate_ccw}/></Tool>
   </div>
+}
+
+// A narrow screen shows just the icon.
+view Tool(label: Str, children: view(), ...button) {
+  <button aria-label={label} ...>children() <span>{label}</span></button>
 }

@@ -13,6 +13,11 @@ pub fn whole_floor(size: Vector) -> Camera {
   framing(size, floor_width / 2.0, xy(floor_width, 680.0))
 }
 
+// It's a little upwind of the tray, so that the mitt is in reach.
+pub fn close_up(size: Vector, tray_x: F64) -> Camera {
+  framing(size, tray_x - 30.0, xy(680.0, 530.0))
+}
+
 // Shows at least this much of the world. Most of any spare height goes to the sky.
 fn framing(size: Vector, center_x: F64, least: Vector) -> Camera {
   scale = max(min(size.x / least.x, size.y / least.y), 0.01)
