@@ -1,7 +1,9 @@
 import widgets/dialog
 import widgets/toasts
+import ./about { About }
 import ./coach { Coach, Verdict }
 import ./controls { Controls }
+import ./keys
 import ./ledger { Ledger }
 import ./purity { Purity }
 import ./session
@@ -10,13 +12,14 @@ import ./toolbar { Toolbar }
 
 view Page() {
   var is_counting = false
+  var is_reading = false
 
-  <main class="dark">
+  <main class="dark" on.keydown={keys.press(event)}>
     <div class="scene">
       <Stage/>
       <header>
         <h1>"The Winnowing Tray"</h1>
-        <Toolbar on.count={@is_counting = true}/>
+        <Toolbar on.count={@is_counting = true} on.about={@is_reading = true}/>
       </header>
       <Purity tally={session.in_tray}/>
       <Verdict/>
@@ -28,6 +31,7 @@ view Page() {
     if @is_counting {
       <Ledger world={session.world} on.close={@is_counting = false}/>
     }
+    if @is_reading { <About on.close={@is_reading = false}/> }
     <dialog.ConfirmDialog/>
     <toasts.ToastList/>
   </main>

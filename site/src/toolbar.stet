@@ -17,13 +17,14 @@ action start_over() {
   session.start_over()
 }
 
-pub view Toolbar(on.count) {
+pub view Toolbar(on.count, on.about) {
   <div class="toolbar">
     <Tool label="Close up" aria-pressed={viewpoint.is_close} on.click={viewpoint.toggle()}>
       <Icon name={icons.zoom_in}/>
     </Tool>
     <Tool label="Count" on.click={on.count()}><Icon name={icons.tally_5}/></Tool>
     <Tool label="New tray" on.click={start_over()}><Icon name={icons.rotate_ccw}/></Tool>
+    <Tool label="About" on.click={on.about()}><Icon name={icons.info}/></Tool>
   </div>
 }
 

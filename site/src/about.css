@@ -1,0 +1,2 @@
+h2 { outline: none }
+b { color: var(--gold) }

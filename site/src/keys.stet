@@ -1,0 +1,18 @@
+// The keyboard's shortcuts.
+import widgets/shortcuts { Command }
+import ./rules/moves { Chore }
+import ./session
+
+pub const commands: List<Command<Chore>> = [
+  Command { id: Chore.toss, label: "Toss", keys: "t" },
+  Command { id: Chore.jiggle, label: "Jiggle", keys: "j" },
+  Command { id: Chore.rub, label: "Rub", keys: "r" },
+  Command { id: Chore.pick, label: "Pick", keys: "p" },
+  Command { id: Chore.scoop, label: "Scoop", keys: "s" },
+]
+
+var listener = shortcuts.Listener()
+
+pub fn press(event: KeyEvent) {
+  if @listener.press(event, commands) is some(chore) { session.ask_for(chore) }
+}
