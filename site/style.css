@@ -62,6 +62,10 @@ dialog.roomy {
   max-width: none;
 }
 
+dialog h2 {
+  outline: none;
+}
+
 @media (max-width: 640px), (max-height: 520px) {
   h1 { font-size: 1.3rem }
 

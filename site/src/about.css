@@ -1,2 +1,1 @@
-h2 { outline: none }
 b { color: var(--gold) }

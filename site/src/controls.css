@@ -66,7 +66,7 @@ small {
 
 .breeze small {
   min-width: 2.6rem;
-  margin-inline-start: auto;
+  margin: 0 0 0 auto;
   text-align: end;
 }
 
@@ -84,9 +84,11 @@ small {
   }
 
   .breeze {
+    display: flex;
     width: 100%;
-    grid-template-columns: auto 1fr;
     align-items: center;
     gap: 0.8rem;
   }
+
+  .breeze input { flex: 1 }
 }

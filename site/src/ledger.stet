@@ -29,7 +29,7 @@ pub view Ledger(world: World, on.close) {
   live table = data_table.table(@rows, row => row.name, @columns)
 
   <dialog.Dialog class="roomy" aria-label="Every piece" on.close={on.close()}>
-    <h2>"Every piece"</h2>
+    <h2 tabindex="-1" autofocus>"Every piece"</h2>
     <p id="rubbed">
       "You've rubbed off {world.stock.rubbed.with_noun("coat", "coats")}. "
       "Each leaves one kernel and one husk, and nothing else changes the totals."

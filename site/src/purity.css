@@ -20,7 +20,7 @@ strong {
   font-family: var(--font-heading);
   font-size: 2.6rem;
   font-weight: 500;
-  line-height: 1;
+  line-height: 1.15;
 }
 
 .shares {

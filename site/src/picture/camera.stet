@@ -2,24 +2,21 @@
 import ../rules/air { floor_width }
 import ../rules/vector { Vector, xy }
 
-// How much of the ground shows in front of the tray.
-const foreground = 120.0
-
 // `size` and `origin` are in the screen's pixels, and `origin` is where the world's (0, 0) is
 // drawn.
 pub data Camera { size: Vector, origin: Vector, scale: F64 }
 
 pub fn whole_floor(size: Vector) -> Camera {
-  framing(size, floor_width / 2.0, xy(floor_width, 680.0))
+  framing(size, floor_width / 2.0, xy(floor_width, 680.0), 120.0)
 }
 
 // It's a little upwind of the tray, so that the mitt is in reach.
 pub fn close_up(size: Vector, tray_x: F64) -> Camera {
-  framing(size, tray_x - 30.0, xy(680.0, 530.0))
+  framing(size, tray_x - 30.0, xy(680.0, 545.0), 65.0)
 }
 
-// Shows at least this much of the world. Most of any spare height goes to the sky.
-fn framing(size: Vector, center_x: F64, least: Vector) -> Camera {
+// Shows at least this much of the world, of which `foreground` is in front of the tray. Most of any spare height goes to the sky.
+fn framing(size: Vector, center_x: F64, least: Vector, foreground: F64) -> Camera {
   scale = max(min(size.x / least.x, size.y / least.y), 0.01)
   spare = size.y - least.y * scale
   Camera {
