@@ -8,6 +8,7 @@ import ./rules/dragging { Target, target_at }
 import ./rules/fan { bands }
 import ./rules/vector { Vector, xy }
 import ./session
+import ./sound
 import ./viewpoint
 
 live camera = viewpoint.camera
@@ -79,6 +80,7 @@ fn animate(canvas: HTMLCanvasElement) {
     // A hidden tab gets no frames, so a long gap counts as a short one.
     session.advance(min(now - last_frame, 100.0) / 1000.0)
     last_frame = now
+    sound.follow(session.world)
     if @holder is none { viewpoint.keep_in_view(session.world.tray.position.x) }
   }
 }

@@ -2,6 +2,7 @@
 import icons { Icon }
 import widgets/dialog
 import ./session
+import ./sound
 import ./viewpoint
 
 action start_over() {
@@ -21,6 +22,9 @@ pub view Toolbar(on.count, on.about) {
   <div class="toolbar">
     <Tool label="Close up" aria-pressed={viewpoint.is_close} on.click={viewpoint.toggle()}>
       <Icon name={icons.zoom_in}/>
+    </Tool>
+    <Tool label="Sound" aria-pressed={sound.is_on} on.click={sound.toggle()}>
+      <Icon name={if sound.is_on { icons.volume_2 } else { icons.volume_x }}/>
     </Tool>
     <Tool label="Count" on.click={on.count()}><Icon name={icons.tally_5}/></Tool>
     <Tool label="New tray" on.click={start_over()}><Icon name={icons.rotate_ccw}/></Tool>

@@ -15,7 +15,8 @@ pub fn close_up(size: Vector, tray_x: F64) -> Camera {
   framing(size, tray_x - 30.0, xy(680.0, 545.0), 65.0)
 }
 
-// Shows at least this much of the world, of which `foreground` is in front of the tray. Most of any spare height goes to the sky.
+// Shows at least this much of the world, of which `foreground` is in front of the tray. Most of any
+// spare height goes to the sky.
 fn framing(size: Vector, center_x: F64, least: Vector, foreground: F64) -> Camera {
   scale = max(min(size.x / least.x, size.y / least.y), 0.01)
   spare = size.y - least.y * scale
