@@ -6,6 +6,7 @@ import ./vector { heading, xy }
 
 const air_thickness = 0.7
 const fastest_spin = 14.0
+const widest_veer = 85.0
 const bounciness = 0.3
 const slowest_bounce = 170.0
 
@@ -33,7 +34,8 @@ pub fn fly(edit body: Body, air: Air) {
   body.angle += body.spin * tick_seconds
 
   // A spinning piece veers across the wind as it goes, which is what spreads the fall into a fan.
-  body.depth += body.spin / fastest_spin * (0.05 * step.x - 0.1 * step.y)
+  veer = body.spin / fastest_spin * (0.05 * step.x - 0.1 * step.y)
+  body.depth = (body.depth + veer).clamp(-widest_veer, widest_veer)
   if body.position.y <= 0.0 { meet_ground(edit body) }
 }
 

@@ -8,7 +8,7 @@ import ./heap { Heap }
 import ./mitt { Mitt, is_worn_through, peg, split }
 import ./picking { flick, is_uncovered }
 import ./scoop { Scoop }
-import ./stock { Stock }
+import ./stock { Kind, Stock }
 import ./tally { Tally, count_in }
 import ./tray { Tray }
 import ./vector { Vector }
@@ -44,7 +44,14 @@ pub fn World.new(seed: Int) -> World {
   World { stock: Stock(kinds), bodies, heap }
 }
 
-pub fn World.count(self, place: Place) -> Tally { count_in(place, @stock.kinds, @bodies) }
+pub fn World.count(self, place: Place) -> Tally {
+  claim every kind: Kind {
+    result.count(kind) == range_list(0, @bodies.size)
+      .count(i => @bodies[i].place == place and @stock.kinds[i] == kind)
+  }
+
+  count_in(place, @stock.kinds, @bodies)
+}
 
 pub fn World.tick(edit self, grip: Grip, breeze: Breeze) {
   claim if grip is not :mitt(_) { identical(@stock, old @stock) }
@@ -90,11 +97,22 @@ fn World.rub(edit self) {
 }
 
 fn fly_all(edit bodies: [Body], air: Air, tray: Tray) {
-  for edit body in bodies {
-    if body.place != :air { continue }
-    fly(edit body, air)
-    if tray.catches(body) { body.place = :tray }
+  // Two pieces that are alike fly alike, whatever their kinds, and wherever the others are.
+  claim every i in 0..bodies.size {
+    every j in 0..bodies.size {
+      if identical((old bodies)[i], (old bodies)[j]) { identical(bodies[i], bodies[j]) }
+    }
   }
+
+  for index in 0..bodies.size {
+    if bodies[index].place == :air { bodies[index] = flown(bodies[index], air, tray) }
+  }
+}
+
+fn flown(take body: Body, air: Air, tray: Tray) -> Body {
+  fly(edit body, air)
+  if tray.catches(body) { body.place = :tray }
+  body
 }
 
 // The stones that have worked their way to the top of the heap.

@@ -1,0 +1,55 @@
+import random { Rng }
+import ./playing { hold, let_fall }
+import ./tray { home }
+import ./vector { xy }
+
+// Yanks something to a place that may be far off the screen.
+fn wild_grip(edit rng: Rng) -> Grip {
+  point = xy(2400.0 * rng.float() - 600.0, 900.0 * rng.float() - 250.0)
+  match rng.below(6) {
+    0 => :mitt(home + xy(300.0 * rng.float() - 150.0, 60.0))
+    1 => :scoop(point)
+    2 => :stone(rng.between(-5, 700))
+    else => :tray(point)
+  }
+}
+
+// Whether a point is inside a level tray, worked out afresh from the tray's measurements.
+fn is_in_bowl(point: Vector, middle: Vector) -> Bool {
+  past_flat = max((point.x - middle.x).abs() - 95.0, 0.0)
+  weave = 160.0 - (160.0 * 160.0 - past_flat * past_flat).sqrt()
+  past_flat <= 145.0 and weave < point.y - middle.y < 200.0
+}
+
+test "after wild play, everything comes down, and what's counted as in the tray really lies in it" {
+  set_time_limit(240s)
+  seed = each(0..6)
+  var world = World(seed), rng = random.new(seed)
+  weight = world.bodies.sum(body => body.milligrams)
+  for _ in 0..30 {
+    grip = wild_grip(edit rng)
+    hold(edit world, grip, 0.4 * rng.float(), breeze: 10)
+  }
+
+  hold(edit world, :nothing, 12.0)
+  for body in world.bodies {
+    expect body.place
+      == (if is_in_bowl(body.position, world.tray.position) { Place.tray } else { Place.ground })
+    expect 0.0 < body.position.x < 1400.0 and body.depth.abs() < 100.0
+  }
+
+  expect world.count(:tray).grain() + world.count(:ground).grain() == 400
+  expect world.bodies.sum(body => body.milligrams) == weight
+}
+
+test "a person's slower, wider jiggle sorts the heap too, and spills little" {
+  (reach, rate) = each((15.0, 25.0), (30.0, 19.0), (45.0, 13.0))
+  var world = World(2)
+  for tick in 0..1200 {
+    world.tick(:tray(home + xy(reach * (rate * F64(tick) * tick_seconds).sin(), 0.0)), 5)
+  }
+
+  let_fall(edit world)
+  expect world.count(:ground).grit > 20 and world.count(:ground).grain() < 20
+  expect world.loose_stones().size + world.count(:ground).stones >= 3
+}
