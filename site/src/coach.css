@@ -21,6 +21,7 @@
 #verdict h2 {
   margin: 0;
   color: #ffd98a;
+  font-family: var(--font-heading);
   font-size: clamp(1.8rem, 4vw, 3.2rem);
   font-weight: 500;
 }
@@ -41,5 +42,6 @@
 
 @media (max-width: 640px), (max-height: 520px) {
   #coach { font-size: 0.92rem }
-  #verdict { top: max(32%, 7rem) }
+  #verdict { top: 10rem }
+  #verdict p { font-size: 0.85rem }
 }

@@ -2,6 +2,9 @@
 import ./rules/moves { Chore }
 import ./session
 
+// Beyond this point, there's too little wind to carry a husk over the rim.
+const sheltered_from = 900.0
+
 table instruction(chore: Chore) -> Str {
   :toss   => "Grab the tray and flick it upward, or press Toss. The breeze will take the husks."
   :jiggle => "Shake the tray from side to side, or press Jiggle, to shift the grit and stones."
@@ -21,6 +24,12 @@ table lesson(chore: Chore) -> Str {
 pub view Coach() {
   <p id="coach" role="status">
     match (session.advice, session.last_chore) {
+      (:next(:toss), _)
+        if session.breeze
+          == 0 => "Husks fall straight back in still air. Turn up the breeze, and then toss."
+      (:next(:toss), _)
+        if session.world.tray.position.x
+          > sheltered_from => "The breeze dies away at this end. Carry the tray back toward the pole, and toss."
       (:next(chore), _) => "{instruction(chore)}"
       (:watch, some(chore)) => "{lesson(chore)}"
       (

@@ -1,5 +1,5 @@
 import test_tabs { becomes_true, css, wait }
-import ./visiting { open_page, shown }
+import ./visiting { open_page, point, shown }
 
 with test_tabs
 
@@ -7,6 +7,8 @@ test "the coach says to toss first, and explains a chore while it plays" {
   set_time_limit(120s)
   tab = open_page()
   expect tab.has_text(css("#coach"), "press Toss") and tab.name_of(css(".advised")) == "Toss"
+  tab.type("Breeze", "0")
+  expect tab.has_text(css("#coach"), "Turn up the breeze")
   tab.click("Jiggle")
   wait(500ms)
   expect tab.has_text(css("#coach"), "stones ride up")
@@ -45,4 +47,33 @@ test "a new tray asks before it throws work away, and drops the chores that were
   wait(500ms)
   expect tab.texts(css("#fraction")) == ["360 kernels in 635 pieces"]
   expect tab.count(css(".playing")) == 0
+}
+
+test "pressing whichever button is lit ends with all the grain, clean" {
+  set_time_limit(5m)
+  tab = open_page()
+
+  // A small window is much quicker to paint.
+  tab.resize(390, 600)
+  var presses = 0
+  while tab.texts(css("#verdict h2")) != ["Not a kernel lost"] {
+    tab.click(if tab.count(css(".advised")) == 1 { css(".advised") } else { "Scoop" })
+    wait(2500ms)
+    while tab.count(css(".advised, #verdict")) == 0 { wait(500ms) }
+    presses += 1
+    expect presses <= 25
+  }
+
+  expect tab.texts(css("#purity, #fraction")) == ["100.0% pure", "400 kernels in 400 pieces"]
+  expect tab.is_visible("You have 400 of 400 kernels, and nothing else.")
+  expect tab.texts(css("#fan span")) == ["5 stones", "60 grit", "210 husks →"]
+}
+
+test "a tray that's carried to the sheltered end is told to come back" {
+  set_time_limit(120s)
+  tab = open_page()
+  point(tab, 400.0, 150.0)
+  tab.pointer_down()
+  point(tab, 1000.0, 150.0)
+  expect becomes_true(10s, () => tab.has_text(css("#coach"), "Carry the tray back"))
 }

@@ -3,28 +3,31 @@ import ./picture/camera { Camera }
 import ./rules/fan { Band, spread_out }
 import ./rules/vector { xy }
 
-const label_pixels = 72.0
+const label_pixels = 84.0
 
 fn across(camera: Camera, x: F64) -> F64 { camera.to_screen(xy(x, 0.0)).x }
 
-fn is_in_view(band: Band, camera: Camera) -> Bool {
-  across(camera, band.to) >= 0.0 and across(camera, band.from) <= camera.size.x
+// In a close-up, an arrow points to a band that's out of the picture.
+fn caption(band: Band, camera: Camera) -> Text {
+  if across(camera, band.to) < 0.0 { return "← {band.label()}" }
+  if across(camera, band.from) > camera.size.x { "{band.label()} →" } else { band.label() }
 }
 
 pub view FanLabels(bands: List<Band>, camera: Camera) {
-  live in_view = bands.filter(band => is_in_view(band, camera)).sorted_by(band => band.middle())
-  live middles = @in_view.map(band => across(camera, band.middle()))
-  live spots = spread_out(@middles, label_pixels, camera.size.x)
+  live in_order = bands.sorted_by(band => band.middle())
+  live middles = @in_order.map(band => across(camera, band.middle()))
+  live spots =
+    spread_out(@middles, min(label_pixels, camera.size.x / F64(max(bands.size, 1))), camera.size.x)
 
   <ul id="fan" aria-label="On the ground">
-    for index, band in @in_view key band.kind {
+    for index, band in @in_order key band.kind {
       <li class="kind-{band.kind.name}">
         <i
           style.left="{across(camera, band.from)}px"
           style.width="{(band.to - band.from) * camera.scale}px"
           style.bottom="{24 + 3 * index}px"
         ></i>
-        <span style.left="{@spots[index]}px">{band.label()}</span>
+        <span style.left="{@spots[index]}px">{caption(band, camera)}</span>
       </li>
     }
   </ul>

@@ -42,7 +42,8 @@ pub fn fly(edit body: Body, air: Air) {
 fn meet_ground(edit body: Body) {
   body.position.y = 0.0
   if body.velocity.y < -slowest_bounce {
-    body.velocity = xy(body.velocity.x - body.spin * body.radius, -body.velocity.y) * bounciness
+    skid = (body.velocity.x - body.spin * body.radius) / 3.0
+    body.velocity = xy(skid, -body.velocity.y) * bounciness
   } else {
     body.velocity = xy(0.0, 0.0)
     body.spin = 0.0
