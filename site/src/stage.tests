@@ -1,4 +1,4 @@
-import test_tabs { css, wait }
+import test_tabs { BrowserTab, TestColor, css, wait }
 import ./visiting { floor, is_drawn, on_screen, open_page, point, shown }
 
 with test_tabs
@@ -70,4 +70,28 @@ test "a second finger doesn't take the tray, and an interrupted touch lets it do
   tab.cancel_touch()
   wait(1500ms)
   expect not is_drawn(tab, xy(400.0, 70.0)) and is_drawn(tab, xy(400.0, 220.0))
+}
+
+// The colors of whatever is drawn along a level line of the world.
+fn colors_along(tab: BrowserTab, from: Vector, pixels: Int) -> List<TestColor> {
+  start = on_screen(tab, from)
+  colors = List.filled_by(pixels / 2, i => tab.color_at(floor(), start.x + 2.0 * F64(i), start.y))
+  colors.filter(color => color.a > 240)
+}
+
+fn is_golden(color: TestColor) -> Bool { color.r > 200 and color.b < 100 }
+fn is_pale(color: TestColor) -> Bool { color.r > 200 and color.b > 150 }
+
+test "after two tosses, pale husks are drawn on the ground downwind, and golden kernels in the tray" {
+  set_time_limit(180s)
+  tab = open_page()
+  expect colors_along(tab, xy(850.0, 0.0), 300).is_empty()
+  tab.click("Toss")
+  wait(1s)
+  tab.click("Toss")
+  wait(7s)
+  ground = colors_along(tab, xy(850.0, 0.0), 300)
+  heap = colors_along(tab, xy(320.0, 135.0), 120)
+  expect ground.any(is_pale) and not ground.any(is_golden)
+  expect heap.count(is_golden) > 3 * heap.count(is_pale)
 }
