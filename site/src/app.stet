@@ -1,3 +1,4 @@
+import site
 import widgets/dialog
 import widgets/toasts
 import ./about { About }
@@ -9,6 +10,9 @@ import ./purity { Purity }
 import ./session
 import ./stage { Stage }
 import ./toolbar { Toolbar }
+
+// The built site works from any folder.
+const config = site.Config { base: "./" }
 
 view Page() {
   var is_counting = false

@@ -4,7 +4,7 @@ import ./rules/air { describe }
 import ./rules/moves { Chore }
 import ./session
 
-pub table label(chore: Chore) -> Str {
+table label(chore: Chore) -> Str {
   :toss   => "Toss"
   :jiggle => "Jiggle"
   :rub    => "Rub"

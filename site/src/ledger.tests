@@ -41,4 +41,12 @@ test "the fan's marks count what has left the tray, with grit under it and husks
   expect grit_mark.x + grit_mark.width < far_rim < tab.bounding_box(css("#fan .kind-husk i")).x
   tab.click("Count")
   expect tab.texts(css("tbody tr"))[2] == "Husks {170 - husks} 0 {husks} 170 170"
+
+  // The grit is the thickest patch, so the scoop takes that. It's still counted there.
+  tab.click("Close")
+  tab.click("Scoop")
+  wait(700ms)
+  tab.click("Count")
+  row = tab.texts(css("tbody tr"))[3]
+  expect row.ends_with(" 60 60") and not row.starts_with("Grit {60 - grit} 0 ")
 }
