@@ -22,3 +22,8 @@ pub data Body {
   // How far the mitt has traveled over it.
   scuffing: F64 = 0.0,
 }
+
+// Whether two bodies have the same weight and size.
+pub spec fn same_build(a: Body, b: Body) -> Bool {
+  a.milligrams == b.milligrams and identical(a.radius, b.radius)
+}

@@ -13,10 +13,27 @@ const rows = 24
 // the smaller, and `overlap` is negative if there's still a gap.
 pub data Contact { larger: Int, smaller: Int, normal: Vector, overlap: F64 }
 
+pub spec fn is_in_tray(bodies: [Body], index: Int) -> Bool {
+  0 <= index < bodies.size and bodies[index].place == :tray
+}
+
+pub spec fn are_in_tray(bodies: [Body], contacts: [Contact]) -> Bool {
+  every contact in contacts {
+    is_in_tray(bodies, contact.larger) and is_in_tray(bodies, contact.smaller)
+  }
+}
+
 // Each cell holds a chain of pieces. `first` starts it, `next` goes on, and -1 ends it.
 type Grid { corner: Vector, first: List<Int>, next: List<Int> }
 
+spec fn Grid.holds_only_tray(self, bodies: [Body]) -> Bool {
+  (every index in @first { index < 0 or is_in_tray(bodies, index) })
+    and (every index in @next { index < 0 or is_in_tray(bodies, index) })
+}
+
 fn Grid.new(bodies: [Body], tray_position: Vector) -> Grid {
+  claim result.holds_only_tray(bodies)
+
   var grid = Grid {
     corner: tray_position - xy(cell_size * F64(columns) / 2.0, 20.0),
     first: List.filled(columns * rows, -1),
@@ -39,6 +56,8 @@ fn Grid.row(self, y: F64) -> Int { ((y - @corner.y) / cell_size).to_int_clamped(
 // The contacts come from the bottom of the heap up, so a push from the tray reaches the top in one
 // pass.
 pub fn find_contacts(bodies: [Body], tray_position: Vector) -> List<Contact> {
+  claim are_in_tray(bodies, result)
+
   grid = Grid(bodies, tray_position)
   var contacts = List<Contact>()
   for first in grid.first {
@@ -54,6 +73,10 @@ pub fn find_contacts(bodies: [Body], tray_position: Vector) -> List<Contact> {
 
 // Each pair is found by its larger piece, so that only stones have to look far.
 fn Grid.add_contacts(self, index: Int, bodies: [Body], edit contacts: List<Contact>) {
+  proved require @holds_only_tray(bodies) and is_in_tray(bodies, index)
+  proved require are_in_tray(bodies, contacts)
+  claim are_in_tray(bodies, contacts)
+
   center = bodies[index].position
   reach = 2.0 * bodies[index].radius + margin
   (left, right) = (@column(center.x - reach), @column(center.x + reach))
@@ -61,6 +84,8 @@ fn Grid.add_contacts(self, index: Int, bodies: [Body], edit contacts: List<Conta
     for column in left..=right {
       var other = @first[row * columns + column]
       while other >= 0 {
+        invariant are_in_tray(bodies, contacts) and (other < 0 or is_in_tray(bodies, other))
+
         if contact_between(index, other, bodies) is some(contact) { contacts.push(contact) }
         other = @next[other]
       }

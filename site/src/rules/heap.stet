@@ -1,6 +1,6 @@
 // How the pieces in the tray press on each other and on the weave, and sort themselves by size.
-import ./body { Body, gravity, tick_seconds }
-import ./contacts { Contact, find_contacts }
+import ./body { Body, gravity, same_build, tick_seconds }
+import ./contacts { Contact, are_in_tray, find_contacts, is_in_tray }
 import ./flight { take_off }
 import ./load { Load }
 import ./tray { Touch, Tray }
@@ -31,6 +31,9 @@ pub fn Heap.new() -> Heap { Heap {} }
 
 // A heap that has come to rest is left alone, so that an idle page does little work.
 pub fn Heap.tick(edit self, edit bodies: [Body], tray: Tray) {
+  claim every i, was in old bodies { same_build(bodies[i], was) }
+  claim every i, was in old bodies { was.place == :tray or identical(bodies[i], was) }
+
   piece_count = bodies.count(body => body.place == :tray)
   is_moving = bodies.any(body => body.place == :tray and body.velocity.length() > 40.0)
   if is_moving or piece_count != @piece_count or tray.velocity.length() > 0.1 { @wake() }
@@ -41,6 +44,19 @@ pub fn Heap.tick(edit self, edit bodies: [Body], tray: Tray) {
 
 pub fn Heap.is_at_rest(self) -> Bool { @seconds_at_rest >= 0.7 }
 pub fn Heap.wake(edit self) { @seconds_at_rest = 0.0 }
+
+// Only the pieces in the tray have moved, and every piece has kept its weight, size and place.
+spec fn only_jostled(before: [Body], after: [Body]) -> Bool {
+  after.size == before.size and every i in 0..before.size {
+    same_build(after[i], before[i])
+      and after[i].place == before[i].place
+      and (before[i].place == :tray or identical(after[i], before[i]))
+  }
+}
+
+spec fn Heap.lists_only_tray(self, bodies: [Body]) -> Bool {
+  are_in_tray(bodies, @contacts) and every touch in @touches { is_in_tray(bodies, touch.0) }
+}
 
 fn Heap.jostle(edit self, edit bodies: [Body], tray: Tray) {
   @renew_contacts(bodies, tray)
@@ -86,6 +102,8 @@ fn Heap.last_load(self, contact: Contact, start: Int) -> Load {
 }
 
 fn Heap.renew_touches(edit self, bodies: [Body], tray: Tray) {
+  claim every touch in @touches { is_in_tray(bodies, touch.0) }
+
   @touches.clear()
   while @weave_loads.size < bodies.size { @weave_loads.push(Load {}) }
   for index, body in bodies {
@@ -96,6 +114,9 @@ fn Heap.renew_touches(edit self, bodies: [Body], tray: Tray) {
 }
 
 fn Heap.apply_loads(self, edit bodies: [Body]) {
+  proved require @lists_only_tray(bodies)
+  claim only_jostled(old bodies, bodies)
+
   for edit body in bodies {
     if body.place == :tray { body.velocity.y -= gravity * tick_seconds }
   }
@@ -110,6 +131,9 @@ fn Heap.apply_loads(self, edit bodies: [Body]) {
 }
 
 fn Heap.press_on_weave(edit self, edit bodies: [Body], tray: Tray) {
+  proved require @lists_only_tray(bodies)
+  claim only_jostled(old bodies, bodies)
+
   for (index, touch) in @touches {
     velocity = bodies[index].velocity - tray.velocity_at(bodies[index].position)
     before = @weave_loads[index]
@@ -120,6 +144,9 @@ fn Heap.press_on_weave(edit self, edit bodies: [Body], tray: Tray) {
 }
 
 fn Heap.press_together(edit self, edit bodies: [Body]) {
+  proved require @lists_only_tray(bodies)
+  claim only_jostled(old bodies, bodies)
+
   for i, contact in @contacts {
     velocity = bodies[contact.smaller].velocity - bodies[contact.larger].velocity
     load = @loads[i].resisting(velocity, contact.normal, contact.overlap, friction)
