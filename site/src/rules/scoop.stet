@@ -1,5 +1,5 @@
 // The scoop, which gathers pieces from the ground and pours them back into the tray.
-import ./body { Body, tick_seconds }
+import ./body { Body, same_build, tick_seconds }
 import ./flight { take_off }
 import ./tray { Tray, headroom, rim }
 import ./vector { Vector, heading, xy }
@@ -13,9 +13,21 @@ pub const strip_reach = 42.0
 // `tip` runs from 0 when it's level to 1 when it's pouring.
 pub data Scoop { position: Vector = resting_place, tip: F64 = 0.0 }
 
+pub spec fn lies_in_strip(body: Body, spot: Vector) -> Bool {
+  body.place == :ground and (body.position.x - spot.x).abs() <= 42.0
+}
+
 // Takes the scoop to a spot on the ground, and gathers what's there. Nothing is picked up on the
 // way.
 pub fn Scoop.sweep(edit self, spot: Vector, edit bodies: [Body]) {
+  claim every i, was in old bodies {
+    if was.place == :scoop or lies_in_strip(was, spot) {
+      bodies[i].place == :scoop and same_build(bodies[i], was)
+    } else {
+      identical(bodies[i], was)
+    }
+  }
+
   for edit body in bodies {
     if body.place == :ground and (body.position.x - spot.x).abs() <= strip_reach {
       body.place = :scoop
@@ -27,6 +39,11 @@ pub fn Scoop.sweep(edit self, spot: Vector, edit bodies: [Body]) {
 
 // A scoop that's let go empties itself into the tray, and then goes back to its place.
 pub fn Scoop.finish(edit self, tray: Tray, edit bodies: [Body]) {
+  claim every i, was in old bodies { same_build(bodies[i], was) }
+  claim every i, was in old bodies {
+    if was.place == :scoop { bodies[i].place is :scoop | :air } else { identical(bodies[i], was) }
+  }
+
   top = bodies.find_last_where(body => body.place == :scoop) else {
     @carry(resting_place, 0.0, 4.0, edit bodies)
     return
@@ -47,6 +64,9 @@ fn Scoop.pour(self, edit body: Body) {
 }
 
 fn Scoop.carry(edit self, goal: Vector, tip: F64, quickness: F64, edit bodies: [Body]) {
+  claim every i, was in old bodies { same_build(bodies[i], was) and bodies[i].place == was.place }
+  claim every i, was in old bodies { was.place == :scoop or identical(bodies[i], was) }
+
   @position += (goal - @position) * (quickness * tick_seconds)
   @tip += (tip - @tip) * 8.0 * tick_seconds
   var rank = 0.0

@@ -24,6 +24,11 @@ pub type Stock {
 
 spec fn how_many(kinds: [Kind], wanted: Kind) -> Int { kinds.count(kind => kind == wanted) }
 
+// Whether a piece that was a coated kernel has become a bare one.
+pub spec fn is_freed(before: Stock, after: Stock, index: Int) -> Bool {
+  before.kinds[index] == :coated and after.kinds[index] == :kernel
+}
+
 // Whether it's worth keeping, in its coat or out of it.
 pub fn Kind.is_grain(self) -> Bool { self is :kernel | :coated }
 

@@ -1,14 +1,14 @@
 // The whole threshing floor, and how it moves on from one tick to the next.
 import random
 import ./air { Air, Breeze, wind_speed }
-import ./body { Body, Place, tick_seconds }
+import ./body { Body, Place, same_build, tick_seconds }
 import ./flight { fly }
 import ./harvest
 import ./heap { Heap }
 import ./mitt { Mitt, is_worn_through, peg, split }
 import ./picking { flick, is_uncovered }
-import ./scoop { Scoop }
-import ./stock { Kind, Stock }
+import ./scoop { Scoop, lies_in_strip }
+import ./stock { Kind, Stock, is_freed }
 import ./tally { Tally, count_in }
 import ./tray { Tray }
 import ./vector { Vector }
@@ -58,6 +58,24 @@ pub fn World.tick(edit self, grip: Grip, breeze: Breeze) {
   claim @stock.dealt == old @stock.dealt
   claim never uses Random
 
+  // A piece keeps its kind, weight and size, unless it's a coated kernel that's been freed.
+  claim @bodies.size >= old @bodies.size
+  claim every i, was in old @bodies {
+    is_freed(old @stock, @stock, i)
+      or (@stock.kinds[i] == (old @stock).kinds[i] and same_build(@bodies[i], was))
+  }
+
+  // A piece lies just as it landed, until the scoop is put on its strip of the ground.
+  claim every i, was in old @bodies {
+    if was.place == :ground {
+      if grip is :scoop(spot) and lies_in_strip(was, spot) {
+        @bodies[i].place == :scoop
+      } else {
+        identical(@bodies[i], was)
+      }
+    }
+  }
+
   @seconds += tick_seconds
   @blown += @air.wind * tick_seconds
   @tray.move_toward(if grip is :tray(goal) { goal } else { @tray.resting_goal() })
@@ -81,7 +99,12 @@ pub fn World.tick(edit self, grip: Grip, breeze: Breeze) {
 }
 
 fn World.rub(edit self) {
-  claim @stock.dealt == old @stock.dealt
+  claim @stock.dealt == old @stock.dealt and @bodies.size >= old @bodies.size
+  claim every i, was in old @bodies { was.place == :tray or identical(@bodies[i], was) }
+  claim every i, was in old @bodies {
+    is_freed(old @stock, @stock, i)
+      or (@stock.kinds[i] == (old @stock).kinds[i] and same_build(@bodies[i], was))
+  }
 
   for index in 0..@bodies.size {
     if not @mitt.presses(@bodies[index]) { continue }
@@ -104,12 +127,18 @@ fn fly_all(edit bodies: [Body], air: Air, tray: Tray) {
     }
   }
 
+  claim every i, was in old bodies {
+    identical(bodies[i], if was.place == :air { flown(was, air, tray) } else { was })
+  }
+
   for index in 0..bodies.size {
     if bodies[index].place == :air { bodies[index] = flown(bodies[index], air, tray) }
   }
 }
 
 fn flown(take body: Body, air: Air, tray: Tray) -> Body {
+  claim same_build(result, old body)
+
   fly(edit body, air)
   if tray.catches(body) { body.place = :tray }
   body
@@ -117,6 +146,10 @@ fn flown(take body: Body, air: Air, tray: Tray) -> Body {
 
 // The stones that have worked their way to the top of the heap.
 pub fn World.loose_stones(self) -> List<Int> {
+  claim every i in result {
+    0 <= i < @bodies.size and @stock.kinds[i] == :stone and @bodies[i].place == :tray
+  }
+
   var found = List<Int>()
   for index, kind in @stock.kinds {
     if kind == :stone and is_uncovered(@bodies[index], @bodies) { found.push(index) }
@@ -126,5 +159,11 @@ pub fn World.loose_stones(self) -> List<Int> {
 }
 
 fn World.pick_out(edit self, index: Int) {
+  claim identical(self, World { ..old self, bodies: @bodies })
+  claim every i, was in old @bodies { same_build(@bodies[i], was) }
+  claim every i, was in old @bodies {
+    identical(@bodies[i], was) or (i == index and was.place == :tray and @bodies[i].place == :air)
+  }
+
   if @loose_stones().has(index) { flick(edit @bodies[index], @tray) }
 }
