@@ -13,6 +13,8 @@ import ./tally { Tally, count_in }
 import ./tray { Tray }
 import ./vector { Vector }
 
+part fairness
+
 // What the hands are holding, and where they want it. The pointer and the buttons both work through
 // this.
 pub type Grip = nothing | tray(Vector) | mitt(Vector) | stone(Int) | scoop(Vector)
@@ -63,6 +65,11 @@ pub fn World.tick(edit self, grip: Grip, breeze: Breeze) {
   claim every i, was in old @bodies {
     is_freed(old @stock, @stock, i)
       or (@stock.kinds[i] == (old @stock).kinds[i] and same_build(@bodies[i], was))
+  }
+
+  // Nothing but the air and the tray's mouth acts on a piece in flight.
+  claim every i, was in old @bodies {
+    if was.place == :air { identical(@bodies[i], flown(was, @air, @tray)) }
   }
 
   // A piece lies just as it landed, until the scoop is put on its strip of the ground.

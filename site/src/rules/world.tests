@@ -1,5 +1,5 @@
 import random { Rng }
-import ./playing { hold, let_fall }
+import ./playing { hold, let_fall, positions_of }
 import ./tray { home }
 import ./vector { xy }
 
@@ -52,4 +52,31 @@ test "a person's slower, wider jiggle sorts the heap too, and spills little" {
   let_fall(edit world)
   expect world.count(:ground).grit > 20 and world.count(:ground).grain() < 20
   expect world.loose_stones().size + world.count(:ground).stones >= 3
+}
+
+test "a piece in a toss comes down just where it would alone, and under another name" {
+  var world = World(1)
+  hold(edit world, :tray(home + xy(0.0, 150.0)), 0.6)
+  aloft = positions_of(world, each(Kind.kernel, Kind.coated, Kind.husk, Kind.grit), :air)[0]
+  var alone = World { ..world, stock: Stock([:stone]), bodies: [world.bodies[aloft]], heap: Heap() }
+  start = world.bodies[aloft].position
+  while alone.bodies[0].place == :air {
+    world.tick(:nothing, 8)
+    alone.tick(:nothing, 8)
+  }
+
+  expect world.bodies[aloft] == alone.bodies[0]
+  expect (alone.bodies[0].position - start).length() > 100.0
+}
+
+test "each notch of the breeze carries a husk further" {
+  husk = Body { milligrams: 2, radius: 3.0, place: :air, position: xy(700.0, 150.0) }
+  var last_landing = 0.0
+  for breeze in 0..=10 {
+    var world = World { stock: Stock([:husk]), bodies: [husk] }
+    let_fall(edit world, breeze: breeze)
+    landing = world.bodies[0].position.x
+    expect if breeze == 0 { landing == 700.0 } else { landing > last_landing + 10.0 }
+    last_landing = landing
+  }
 }
