@@ -1,5 +1,5 @@
 import ./body { Place }
-import ./playing { hold, play }
+import ./playing { hold, play, positions_of }
 import ./tally { Tally }
 import ./tray { home }
 import ./world { World }
@@ -28,4 +28,45 @@ test "the mitt presses only on what's in the tray" {
   place = each(Place.air, Place.ground, Place.scoop, Place.tray)
   body = Body { milligrams: 40, radius: 3.0, place, position: peg }
   expect Mitt {}.presses(body) == (place == :tray)
+}
+
+// The claims about rubbing call `presses`, `scuffed` and `is_worn_through`, so these pin them down.
+test "the mitt presses on what's under it, and not on what's beside it, above it or far below" {
+  pressed = [xy(0.0, 0.0), xy(-47.0, 19.0), xy(47.0, -84.0)]
+  missed = [xy(-49.0, 0.0), xy(49.0, 0.0), xy(0.0, 21.0), xy(0.0, -86.0)]
+  for offset in pressed[..] + missed {
+    body = Body { milligrams: 40, radius: 3.0, position: peg + offset }
+    expect Mitt {}.presses(body) == pressed.has(offset)
+  }
+}
+
+test "a coat wears through by how far the mitt travels, and a heavier kernel's takes longer" {
+  // At this speed the mitt goes 4 units in a tick, and these coats last for 135 and 225.
+  mitt = Mitt { velocity: xy(each(-960.0, 960.0), 0.0) }
+  (milligrams, ticks) = each((30, 34), (50, 57))
+  var body = Body { milligrams, radius: 4.0, position: peg }
+  for tick in 1..=ticks {
+    body = mitt.scuffed(body)
+    expect is_worn_through(body) == (tick == ticks)
+  }
+}
+
+test "rubbing one spot frees only the kernels there, and leaves each beside its own light husk" {
+  var world = World(1)
+  for tick in 0..360 {
+    before = copy world
+    world.tick(:mitt(home + xy(-100.0 + 30.0 * (F64(tick) / 10.0).sin(), 60.0)), 5)
+    freed = positions_of(before, :coated, :tray).filter(i => world.stock.kinds[i] == :kernel)
+    expect world.bodies.size == before.bodies.size + freed.size
+    for n, i in freed {
+      (coated, kernel) = (before.bodies[i], world.bodies[i])
+      husk = world.bodies[before.bodies.size + n]
+      expect (coated.position.x - world.mitt.position.x).abs() < 48.0
+      expect (kernel.milligrams, kernel.radius) == (coated.milligrams - 1, coated.radius - 1.0)
+      expect (husk.milligrams, husk.radius) == (1, 3.1)
+      expect [kernel, husk].all(half => (half.position - coated.position).length() < 6.0)
+    }
+  }
+
+  expect 5 < world.stock.rubbed < 30
 }

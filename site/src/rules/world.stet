@@ -5,7 +5,9 @@ import ./body { Body, Place, same_build, tick_seconds }
 import ./flight { fly }
 import ./harvest
 import ./heap { Heap }
-import ./mitt { Mitt, is_worn_through, peg, split }
+import ./mitt {
+  Mitt, has_lost_coat, husk_of, is_fresh_husk, is_kernel_of, is_worn_through, peg, split,
+}
 import ./picking { flick, is_uncovered }
 import ./scoop { Scoop, lies_in_strip }
 import ./stock { Kind, Stock, is_freed }
@@ -13,7 +15,7 @@ import ./tally { Tally, count_in }
 import ./tray { Tray }
 import ./vector { Vector }
 
-part fairness
+part fairness, rubbing
 
 // What the hands are holding, and where they want it. The pointer and the buttons both work through
 // this.
@@ -60,8 +62,26 @@ pub fn World.tick(edit self, grip: Grip, breeze: Breeze) {
   claim @stock.dealt == old @stock.dealt
   claim never uses Random
 
+  // The kernels that are freed are just those whose coats the mitt presses and wears through. Each
+  // loses its coat's weight and thickness, and the only new pieces are a husk for each.
+  claim every i, was in old @bodies {
+    is_freed(old @stock, @stock, i)
+      == (grip is :mitt(_) and (old @stock).kinds[i] == :coated and @mitt.wears_through(was))
+  }
+
+  claim every i, was in old @bodies {
+    if is_freed(old @stock, @stock, i) { has_lost_coat(@bodies[i], was) }
+  }
+
+  claim @bodies.size - old @bodies.size
+    == range_list(0, old @bodies.size).count(i => is_freed(old @stock, @stock, i))
+  claim every i in old @bodies.size..@bodies.size {
+    @stock.kinds[i] == :husk and is_fresh_husk(@bodies[i])
+  }
+
+  claim weight_of(@bodies) == weight_of(old @bodies)
+
   // A piece keeps its kind, weight and size, unless it's a coated kernel that's been freed.
-  claim @bodies.size >= old @bodies.size
   claim every i, was in old @bodies {
     is_freed(old @stock, @stock, i)
       or (@stock.kinds[i] == (old @stock).kinds[i] and same_build(@bodies[i], was))
@@ -105,26 +125,7 @@ pub fn World.tick(edit self, grip: Grip, breeze: Breeze) {
   fly_all(edit @bodies, @air, @tray)
 }
 
-fn World.rub(edit self) {
-  claim @stock.dealt == old @stock.dealt and @bodies.size >= old @bodies.size
-  claim every i, was in old @bodies { was.place == :tray or identical(@bodies[i], was) }
-  claim every i, was in old @bodies {
-    is_freed(old @stock, @stock, i)
-      or (@stock.kinds[i] == (old @stock).kinds[i] and same_build(@bodies[i], was))
-  }
-
-  for index in 0..@bodies.size {
-    if not @mitt.presses(@bodies[index]) { continue }
-    @mitt.scuff(edit @bodies[index])
-    @heap.wake()
-    if @stock.kinds[index] == :coated and is_worn_through(@bodies[index]) {
-      (kernel, husk) = split(@bodies[index])
-      @stock.free_kernel(index)
-      @bodies[index] = kernel
-      @bodies.push(husk)
-    }
-  }
-}
+spec fn weight_of(bodies: [Body]) -> Int { bodies.sum(body => body.milligrams) }
 
 fn fly_all(edit bodies: [Body], air: Air, tray: Tray) {
   // Two pieces that are alike fly alike, whatever their kinds, and wherever the others are.
