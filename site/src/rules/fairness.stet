@@ -26,3 +26,70 @@ pub fn flies_alike(
 spec fn same_surroundings(a: World, b: World) -> Bool {
   identical(a.seconds, b.seconds) and identical(a.air, b.air) and identical(a.tray, b.tray)
 }
+
+// In the tray, the scoop and the air alike, calling the pieces by other names changes nothing about
+// how they move. Only the hands go by kind, since the mitt frees coated kernels and the fingers
+// take stones.
+pub fn ignores_kinds(
+  take first: World,
+  take second: World,
+  grip: Grip,
+  breeze: Breeze,
+) -> ProofOnly<Bool> {
+  proved require same_but_for_kinds(first, second)
+  proved require if grip is :mitt(_) { agree_on(:coated, first, second) }
+  proved require if grip is :stone(_) { agree_on(:stone, first, second) }
+  claim result
+
+  // The prover has to be shown that the two are still alike halfway through the tick.
+  var one = copy first, other = copy second
+  one.move_surroundings(grip, breeze)
+  other.move_surroundings(grip, breeze)
+  prove same_but_for_kinds(one, other)
+  if grip is :mitt(_) {
+    spec size = one.bodies.size
+    spec before = one
+    spec freed = one.coming_apart(size)
+    proof same_come_apart(one, other, size)
+    one.rub()
+    other.rub()
+    prove every i in 0..size { identical(one.bodies[i], other.bodies[i]) }
+    prove every i in size..one.bodies.size {
+      husk = before.husk_from(freed[i - size])
+      identical(one.bodies[i], husk) and identical(other.bodies[i], husk)
+    }
+
+    prove same_but_for_kinds(one, other)
+  } else if grip is :stone(index) {
+    one.pick_out(index)
+    other.pick_out(index)
+    prove same_but_for_kinds(one, other)
+  }
+
+  first.tick(grip, breeze)
+  second.tick(grip, breeze)
+  proof_only(same_but_for_kinds(first, second))
+}
+
+proof fn same_come_apart(a: World, b: World, count: Int) {
+  require same_but_for_kinds(a, b) and agree_on(:coated, a, b) and 0 <= count <= a.bodies.size
+  claim a.coming_apart(count) == b.coming_apart(count)
+
+  if count > 0 {
+    same_come_apart(a, b, count - 1)
+    prove a.comes_apart(count - 1) == b.comes_apart(count - 1)
+  }
+}
+
+spec fn same_but_for_kinds(a: World, b: World) -> Bool {
+  same_surroundings(a, b)
+    and identical(a.bodies, b.bodies)
+    and identical(a.heap, b.heap)
+    and identical(a.mitt, b.mitt)
+    and identical(a.scoop, b.scoop)
+}
+
+spec fn agree_on(kind: Kind, a: World, b: World) -> Bool {
+  a.bodies.size == b.bodies.size
+    and every i in 0..a.bodies.size { (a.stock.kinds[i] == kind) == (b.stock.kinds[i] == kind) }
+}

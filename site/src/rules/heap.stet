@@ -44,6 +44,7 @@ pub fn Heap.tick(edit self, edit bodies: [Body], tray: Tray) {
 
 pub fn Heap.is_at_rest(self) -> Bool { @seconds_at_rest >= 0.7 }
 pub fn Heap.wake(edit self) { @seconds_at_rest = 0.0 }
+pub spec fn Heap.woken(self) -> Heap { Heap { ..self, seconds_at_rest: 0.0 } }
 
 // Only the pieces in the tray have moved, and every piece has kept its weight, size and place.
 spec fn only_jostled(before: [Body], after: [Body]) -> Bool {

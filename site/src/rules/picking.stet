@@ -20,10 +20,11 @@ pub fn is_uncovered(stone: Body, bodies: [Body]) -> Bool {
 }
 
 // It goes upwind, clear of the fan, unless the tray is too near that end of the floor.
-pub fn flick(edit stone: Body, tray: Tray) {
+pub fn flicked(take stone: Body, tray: Tray) -> Body {
   clearance = rim.x + 15.0
   side = if tray.position.x > clearance + 60.0 { -1.0 } else { 1.0 }
   take_off(edit stone)
   stone.velocity =
     xy((tray.position.x + side * clearance - stone.position.x) / flick_seconds, flick_speed)
+  stone
 }

@@ -6,6 +6,7 @@ fn World.rub(edit self) {
   spec size = before.bodies.size
   claim identical(self, World { ..before, stock: @stock, bodies: @bodies, heap: @heap })
   claim @stock.dealt == old @stock.dealt
+  claim identical(@heap, before.heap_after_rub(size))
   claim weight_of(@bodies) == weight_of(old @bodies)
   claim every i in 0..size { before.is_rubbed_into(i, @stock.kinds[i], @bodies[i]) }
 
@@ -17,6 +18,7 @@ fn World.rub(edit self) {
 
   for index in 0..@bodies.size {
     invariant identical(@mitt, before.mitt)
+    invariant identical(@heap, before.heap_after_rub(index))
     invariant @bodies.size == size + before.coming_apart(index).size
     invariant every i in 0..index { before.is_rubbed_into(i, @stock.kinds[i], @bodies[i]) }
     invariant every i in index..size {
@@ -60,3 +62,9 @@ spec fn World.is_rubbed_into(self, index: Int, kind: Kind, body: Body) -> Bool {
 }
 
 spec fn World.husk_from(self, index: Int) -> Body { husk_of(@mitt.scuffed(@bodies[index])) }
+
+// The heap wakes if the mitt presses any of the first `count` pieces.
+spec fn World.heap_after_rub(self, count: Int) -> Heap {
+  is_pressed = any i in 0..count { @mitt.presses(@bodies[i]) }
+  if is_pressed { @heap.woken() } else { @heap }
+}

@@ -8,7 +8,7 @@ import ./heap { Heap }
 import ./mitt {
   Mitt, has_lost_coat, husk_of, is_fresh_husk, is_kernel_of, is_worn_through, peg, split,
 }
-import ./picking { flick, is_uncovered }
+import ./picking { flicked, is_uncovered }
 import ./scoop { Scoop, lies_in_strip }
 import ./stock { Kind, Stock, is_freed }
 import ./tally { Tally, count_in }
@@ -103,16 +103,7 @@ pub fn World.tick(edit self, grip: Grip, breeze: Breeze) {
     }
   }
 
-  @seconds += tick_seconds
-  @blown += @air.wind * tick_seconds
-  @tray.move_toward(if grip is :tray(goal) { goal } else { @tray.resting_goal() })
-  @air = Air {
-    wind: wind_speed(breeze, @seconds),
-    draft: max(@air.draft * 0.985, @tray.velocity.y * 0.7),
-    tray_x: @tray.position.x,
-  }
-
-  @mitt.move_toward(if grip is :mitt(goal) { goal } else { peg })
+  @move_surroundings(grip, breeze)
   if grip is :mitt(_) { @rub() }
   if grip is :stone(index) { @pick_out(index) }
   if grip is :scoop(spot) {
@@ -126,6 +117,19 @@ pub fn World.tick(edit self, grip: Grip, breeze: Breeze) {
 }
 
 spec fn weight_of(bodies: [Body]) -> Int { bodies.sum(body => body.milligrams) }
+
+fn World.move_surroundings(edit self, grip: Grip, breeze: Breeze) {
+  @seconds += tick_seconds
+  @blown += @air.wind * tick_seconds
+  @tray.move_toward(if grip is :tray(goal) { goal } else { @tray.resting_goal() })
+  @air = Air {
+    wind: wind_speed(breeze, @seconds),
+    draft: max(@air.draft * 0.985, @tray.velocity.y * 0.7),
+    tray_x: @tray.position.x,
+  }
+
+  @mitt.move_toward(if grip is :mitt(goal) { goal } else { peg })
+}
 
 fn fly_all(edit bodies: [Body], air: Air, tray: Tray) {
   // Two pieces that are alike fly alike, whatever their kinds, and wherever the others are.
@@ -154,9 +158,7 @@ fn flown(take body: Body, air: Air, tray: Tray) -> Body {
 
 // The stones that have worked their way to the top of the heap.
 pub fn World.loose_stones(self) -> List<Int> {
-  claim every i in result {
-    0 <= i < @bodies.size and @stock.kinds[i] == :stone and @bodies[i].place == :tray
-  }
+  claim result == range_list(0, @bodies.size).filter(index => @is_loose_stone(index))
 
   var found = List<Int>()
   for index, kind in @stock.kinds {
@@ -166,12 +168,16 @@ pub fn World.loose_stones(self) -> List<Int> {
   found
 }
 
+spec fn World.is_loose_stone(self, index: Int) -> Bool {
+  @stock.kinds[index] == :stone and is_uncovered(@bodies[index], @bodies)
+}
+
 fn World.pick_out(edit self, index: Int) {
   claim identical(self, World { ..old self, bodies: @bodies })
-  claim every i, was in old @bodies { same_build(@bodies[i], was) }
   claim every i, was in old @bodies {
-    identical(@bodies[i], was) or (i == index and was.place == :tray and @bodies[i].place == :air)
+    is_picked = i == index and (old self).is_loose_stone(i)
+    identical(@bodies[i], if is_picked { flicked(was, @tray) } else { was })
   }
 
-  if @loose_stones().has(index) { flick(edit @bodies[index], @tray) }
+  if @loose_stones().has(index) { @bodies[index] = flicked(@bodies[index], @tray) }
 }

@@ -1,5 +1,6 @@
 import random { Rng }
-import ./playing { hold, let_fall, positions_of }
+import ./moves { Chore, plan }
+import ./playing { hold, let_fall, play, positions_of }
 import ./tray { home }
 import ./vector { xy }
 
@@ -78,5 +79,23 @@ test "each notch of the breeze carries a husk further" {
     landing = world.bodies[0].position.x
     expect if breeze == 0 { landing == 700.0 } else { landing > last_landing + 10.0 }
     last_landing = landing
+  }
+}
+
+test "a heap whose kernels, husks and grit have swapped names goes through every chore the same" {
+  var world = World(1)
+  swapped = world.stock.kinds.map(kind => match kind {
+    :kernel => Kind.husk
+    :husk => :grit
+    :grit => :kernel
+    else => kind
+  })
+
+  var renamed = World { ..world, stock: Stock(swapped) }
+  for chore in Chore.all {
+    move = plan(chore, world) else panic("there's something to do each chore to")
+    play(edit world, move)
+    play(edit renamed, move)
+    expect renamed.bodies == world.bodies
   }
 }
