@@ -3,7 +3,7 @@ import ./playing { hold, play }
 
 test "whoever follows the advice ends up with all 400 kernels, and nothing else" {
   set_time_limit(240s)
-  var world = World(each(1, 2, 3)), chores = 0
+  var world = World(each(1, 2, 3, 4, 25, 39)), chores = 0
   while advise(world) != :clean(400, 0) {
     chore = if advise(world) is :next(advised) { advised } else { Chore.scoop }
     play(edit world, plan(chore, world) else panic("the advice can't be followed"))

@@ -16,6 +16,10 @@ pub const headroom = 26.0
 // Only a piece under this radius fits through the gaps in the weave.
 pub const gap_radius = 2.0
 
+// Grit this near the weave can find its way out. The middle of a jiggled heap packs solid to a
+// depth of about 20, so with any less, grit could lodge on top of that for good.
+const sifting_depth = 26.0
+
 pub const home = xy(400.0, 120.0)
 
 // The hands follow their goal like a spring that doesn't overshoot.
@@ -105,6 +109,6 @@ pub fn Tray.lets_through(self, body: Body) -> Bool {
   claim if result { body.radius < gap_radius }
 
   if not (body.radius < gap_radius and @velocity.x.abs() > 40.0) { return false }
-  is_near_weave = bend_radius - @toward_center(body).length() < 16.0
+  is_near_weave = bend_radius - @toward_center(body).length() < sifting_depth
   is_near_weave and (body.angle + body.position.x).floor_mod(1.0) < 0.006
 }

@@ -32,3 +32,11 @@ test "a piece is lost over either rim, or out of the top" {
   expect Tray {}.has_lost(body_at(each(-1.0, 1.0) * (rim.x + 1.0), rim.y + 4.0))
   expect Tray {}.has_lost(body_at(0.0, rim.y + headroom + 1.0))
 }
+
+test "shaking frees grit that's lodged on the heap's packed core, but not from the top of the heap" {
+  (height, is_freed) = each((3.0, true), (22.0, true), (40.0, false))
+  lying =
+    List.filled_by(1000, i => Body { ..body_at(0.0, height), radius: 1.6, angle: F64(i) / 1000.0 })
+  expect lying.any(grit => Tray { velocity: xy(100.0, 0.0) }.lets_through(grit)) == is_freed
+  expect not lying.any(grit => Tray {}.lets_through(grit))
+}
