@@ -201,19 +201,20 @@ fn push_apart(edit bodies: [Body], contact: Contact) {
 }
 
 fn move_on(edit body: Body, tray: Tray) {
-  if tray.has_lost(body) {
-    // The weave sags in a toss, and so throws the heap a little toward its middle.
-    body.velocity.x -= 0.0001 * (body.position.x - tray.position.x) * max(body.velocity.y, 0.0)
-    take_off(edit body)
-  } else if tray.lets_through(body) {
-    take_off(edit body)
-  } else if tray.touch(body) is some(touch) {
-    body.position += touch.inward * max(touch.overlap, 0.0)
-  }
+  if tray.touch(body) is some(touch) { body.position += touch.inward * max(touch.overlap, 0.0) }
 
   // The weave is rough and gives a little, so nothing skates far across it.
   skating = body.velocity.x - tray.velocity.x
   body.velocity.x -= 0.06 * (skating - skating.clamp(-70.0, 70.0))
   body.position += body.velocity * tick_seconds
   body.depth *= 0.95
+
+  // The tray has already moved, so only now can we tell whether the piece has left it.
+  if tray.has_lost(body) {
+    // The weave sags in a toss, and so throws the heap a little toward its middle.
+    body.velocity.x -= 0.0001 * (body.position.x - tray.position.x) * max(body.velocity.y, 0.0)
+    take_off(edit body)
+  } else if tray.lets_through(body) {
+    take_off(edit body)
+  }
 }

@@ -1,8 +1,11 @@
 // Helpers for tests that play with a whole world.
+import random { Rng }
 import ./air { Breeze }
 import ./body { Place, tick_seconds }
 import ./moves { Move }
 import ./stock { Kind }
+import ./tray { home }
+import ./vector { xy }
 import ./world { Grip, World }
 
 pub fn hold(edit world: World, grip: Grip, seconds: F64, breeze: Breeze = 5) {
@@ -28,4 +31,15 @@ pub fn let_fall(edit world: World, breeze: Breeze = 5) {
 pub fn positions_of(world: World, kind: Kind, place: Place) -> List<Int> {
   all = List.filled_by(world.bodies.size, i => i)
   all.filter(i => world.stock.kinds[i] == kind and world.bodies[i].place == place)
+}
+
+// Yanks something to a place that may be far off the screen.
+pub fn wild_grip(edit rng: Rng) -> Grip {
+  point = xy(2400.0 * rng.float() - 600.0, 900.0 * rng.float() - 250.0)
+  match rng.below(6) {
+    0 => :mitt(home + xy(300.0 * rng.float() - 150.0, 60.0))
+    1 => :scoop(point)
+    2 => :stone(rng.between(-5, 700))
+    else => :tray(point)
+  }
 }

@@ -72,8 +72,11 @@ pub fn Tray.velocity_at(self, point: Vector) -> Vector {
 // The only way in is down through the mouth. Anything else passes behind the tray.
 pub fn Tray.catches(self, body: Body) -> Bool {
   at = @locate(body.position)
-  is_in_mouth = at.x.abs() < rim.x and rim.y <= at.y <= rim.y + headroom
-  is_in_mouth and body.velocity.y < @velocity.y
+  if at.y >= rim.y { return not @has_lost(body) and body.velocity.y < @velocity.y }
+
+  // A piece that comes in low over the rim can be past the mouth within one tick.
+  step = (body.velocity - @velocity_at(body.position)) * tick_seconds
+  @locate(body.position - step).y >= rim.y and @toward_center(body).length() <= bend_radius
 }
 
 // Whether a piece that was in the tray has gone out of the top, or over the rim.

@@ -89,7 +89,7 @@ pub fn World.tick(edit self, grip: Grip, breeze: Breeze) {
 
   // Nothing but the air and the tray's mouth acts on a piece in flight.
   claim every i, was in old @bodies {
-    if was.place == :air { identical(@bodies[i], flown(was, @air, @tray)) }
+    if was.place == :air { identical(@bodies[i], after_catch(flown(was, @air), @tray)) }
   }
 
   // A piece lies just as it landed, until the scoop is put on its strip of the ground.
@@ -112,8 +112,10 @@ pub fn World.tick(edit self, grip: Grip, breeze: Breeze) {
     @scoop.finish(@tray, edit @bodies)
   }
 
+  // In this order, a piece that leaves the tray or comes into it still takes just one step.
+  fly_all(edit @bodies, @air)
   @heap.tick(edit @bodies, @tray)
-  fly_all(edit @bodies, @air, @tray)
+  catch_all(edit @bodies, @tray)
 }
 
 spec fn weight_of(bodies: [Body]) -> Int { bodies.sum(body => body.milligrams) }
@@ -131,7 +133,7 @@ fn World.move_surroundings(edit self, grip: Grip, breeze: Breeze) {
   @mitt.move_toward(if grip is :mitt(goal) { goal } else { peg })
 }
 
-fn fly_all(edit bodies: [Body], air: Air, tray: Tray) {
+fn fly_all(edit bodies: [Body], air: Air) {
   // Two pieces that are alike fly alike, whatever their kinds, and wherever the others are.
   claim every i in 0..bodies.size {
     every j in 0..bodies.size {
@@ -140,20 +142,31 @@ fn fly_all(edit bodies: [Body], air: Air, tray: Tray) {
   }
 
   claim every i, was in old bodies {
-    identical(bodies[i], if was.place == :air { flown(was, air, tray) } else { was })
+    identical(bodies[i], if was.place == :air { flown(was, air) } else { was })
   }
 
   for index in 0..bodies.size {
-    if bodies[index].place == :air { bodies[index] = flown(bodies[index], air, tray) }
+    if bodies[index].place == :air { bodies[index] = flown(bodies[index], air) }
   }
 }
 
-fn flown(take body: Body, air: Air, tray: Tray) -> Body {
+fn flown(take body: Body, air: Air) -> Body {
   claim same_build(result, old body)
 
   fly(edit body, air)
-  if tray.catches(body) { body.place = :tray }
   body
+}
+
+fn catch_all(edit bodies: [Body], tray: Tray) {
+  claim every i, was in old bodies { identical(bodies[i], after_catch(was, tray)) }
+
+  for edit body in bodies {
+    if body.place == :air and tray.catches(body) { body.place = :tray }
+  }
+}
+
+spec fn after_catch(body: Body, tray: Tray) -> Body {
+  if body.place == :air and tray.catches(body) { Body { ..body, place: :tray } } else { body }
 }
 
 // The stones that have worked their way to the top of the heap.

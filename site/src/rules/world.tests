@@ -1,19 +1,8 @@
-import random { Rng }
+import random
 import ./moves { Chore, plan }
-import ./playing { hold, let_fall, play, positions_of }
-import ./tray { home }
+import ./playing { hold, let_fall, play, positions_of, wild_grip }
+import ./tray { home, rim }
 import ./vector { xy }
-
-// Yanks something to a place that may be far off the screen.
-fn wild_grip(edit rng: Rng) -> Grip {
-  point = xy(2400.0 * rng.float() - 600.0, 900.0 * rng.float() - 250.0)
-  match rng.below(6) {
-    0 => :mitt(home + xy(300.0 * rng.float() - 150.0, 60.0))
-    1 => :scoop(point)
-    2 => :stone(rng.between(-5, 700))
-    else => :tray(point)
-  }
-}
 
 // Whether a point is inside a level tray, worked out afresh from the tray's measurements.
 fn is_in_bowl(point: Vector, middle: Vector) -> Bool {
@@ -98,4 +87,18 @@ test "a heap whose kernels, husks and grit have swapped names goes through every
     play(edit renamed, move)
     expect renamed.bodies == world.bodies
   }
+}
+
+test "a kernel that comes in low over the rim stays in the tray, and doesn't drop through it" {
+  kernel = Body {
+    milligrams: 40,
+    radius: 2.7,
+    place: each(Place.tray, Place.air),
+    position: home + rim + xy(0.3, 1.0),
+    velocity: xy(-600.0, -600.0),
+  }
+
+  var world = World { stock: Stock([:kernel]), bodies: [kernel] }
+  hold(edit world, :nothing, 2.0)
+  expect world.count(:tray).kernels == 1
 }
