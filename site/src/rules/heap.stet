@@ -33,6 +33,17 @@ pub fn Heap.new() -> Heap { Heap {} }
 pub fn Heap.tick(edit self, edit bodies: [Body], tray: Tray) {
   claim every i, was in old bodies { same_build(bodies[i], was) }
   claim every i, was in old bodies { was.place == :tray or identical(bodies[i], was) }
+  claim every i, was in old bodies {
+    if was.place == :tray { bodies[i].place is :tray | :air }
+  }
+
+  claim every body in bodies {
+    if body.place == :tray and not @is_at_rest() { not tray.has_lost(body) }
+  }
+
+  claim if @is_at_rest() {
+    identical(bodies, old bodies) and not (tray.velocity.length() > 0.1)
+  }
 
   piece_count = bodies.count(body => body.place == :tray)
   is_moving = bodies.any(body => body.place == :tray and body.velocity.length() > 40.0)

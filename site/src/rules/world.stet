@@ -54,6 +54,8 @@ pub fn World.count(self, place: Place) -> Tally {
       .count(i => @bodies[i].place == place and @stock.kinds[i] == kind)
   }
 
+  claim result.total() == @bodies.count(body => body.place == place)
+
   count_in(place, @stock.kinds, @bodies)
 }
 
@@ -101,6 +103,26 @@ pub fn World.tick(edit self, grip: Grip, breeze: Breeze) {
         identical(@bodies[i], was)
       }
     }
+  }
+
+  // A piece that changes place has been caught by the tray, has come down to the ground, or has
+  // been scooped off it, unless it has taken to the air.
+  claim every i, was in old @bodies {
+    @bodies[i].place == was.place or match @bodies[i].place {
+      :tray => @tray.catches(@bodies[i])
+      :ground => @bodies[i].position.y == 0.0
+      :scoop => was.place == :ground
+      :air => was.place == :tray or (was.place == :scoop and grip is not :scoop(_))
+    }
+  }
+
+  // The tray's count doesn't lag behind a piece that comes in or goes out.
+  claim every body in @bodies {
+    if body.place == :air { not @tray.catches(body) }
+  }
+
+  claim every body in @bodies {
+    if body.place == :tray and not @heap.is_at_rest() { not @tray.has_lost(body) }
   }
 
   @move_surroundings(grip, breeze)
