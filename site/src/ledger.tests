@@ -50,3 +50,31 @@ test "the fan's marks count what has left the tray, with grit under it and husks
   row = tab.texts(css("tbody tr"))[3]
   expect row.ends_with(" 60 60") and not row.starts_with("Grit {60 - grit} 0 ")
 }
+
+test "at every frame of a toss, a jiggle and a pour, the purity is that of the count's tray column" {
+  set_time_limit(240s)
+  tab = open_page()
+  var purities = Set<Text>()
+  for (chore, frames) in [("Toss"[..], 25), ("Jiggle", 31), ("Scoop", 28)] {
+    tab.click(chore)
+    tab.click("Count")
+    for _ in 0..frames {
+      wait(100ms)
+      counts = tab.texts(css("tbody tr > :nth-child(2)")).filter_map(cell => cell.to_int())
+      expect tab.texts(css("#counts b")) == counts.map(count => "{count}")
+      (kernels, total) = (counts[0], counts.sum())
+      purity = if total == 0 {
+        "Empty"
+      } else {
+        "{kernels * 100 / total}.{kernels * 1000 / total % 10}% pure"
+      }
+
+      expect tab.texts(css("#purity")) == [purity]
+      _ = purities.add(purity)
+    }
+
+    tab.click("Close")
+  }
+
+  expect purities.has("Empty") and purities.size > 15
+}
