@@ -38,3 +38,18 @@ test "the Scoop chore goes for grain first, and has nothing to do on a bare floo
   expect world.count(:ground).grain() < before.grain()
   expect world.count(:ground).husks > before.husks - 20
 }
+
+// The tick's claims say this too, but a test is quicker to show what went wrong.
+test "spilled pieces lie still until they're scooped, and come back the size that they were" {
+  builds = World(1).bodies.map(body => (body.milligrams, body.radius))
+  var world = spilled(1)
+  fallen = copy world.bodies
+  play(edit world, :jiggle(world.tray.position.x), breeze: 10)
+  for index, body in fallen {
+    if body.place == :ground { expect world.bodies[index] == body }
+  }
+
+  for x in 0..=1400 by 20 { world.tick(:scoop(xy(F64(x), 0.0)), 5) }
+  let_fall(edit world)
+  expect world.bodies.map(body => (body.milligrams, body.radius)) == builds
+}
