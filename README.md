@@ -21,24 +21,32 @@ It's written in Stet, whose pages are experimental. It has been tried only in Ch
 
 ## The rules
 
+The proofs are about `World.tick`, for every grip and breeze. That's the only way that the page changes a world, short of dealing a new tray, so a second way would need the same claims. They're proved of the source, and don't cover what's drawn, or a tick that panics.
+
 **Rubbing a coated kernel yields one kernel and one husk, and nothing else creates or destroys a piece.**
-- Proved: at any time, each coat that has gone is one more kernel and one more husk, and the numbers of grit and stones are as they began. No piece appears, goes or changes its kind unless the mitt is held. Freeing one kernel changes no other piece's kind, and a split's two halves weigh what the whole did.
-- Only tested: that the mitt does free kernels, and only when it moves on the heap.
+- Proved: at any time, each coat that has gone is one more kernel and one more husk, and the numbers of grit and stones are as they began.
+- Proved: the kernels that are freed are exactly the coated ones that the held mitt presses and wears through. Each loses its coat's weight and thickness, and each new piece is a husk, with a husk's weight and size. Every other piece keeps its kind, weight and size, wherever it is, and the total weight never changes.
+- Only tested: how far the mitt reaches, how much rubbing wears a coat through, and that a mitt at rest frees nothing. The proofs take the code's word for "presses" and "wears through".
 
 **Where each piece lands follows from its own weight, size and motion.**
-- The code that flies and jostles pieces is never told their kinds, and the compiler checks that a tick asks for no random numbers. Chance only mixes a new tray.
-- Proved: in a step of flight, two pieces in the same physical state end in the same state, whatever else is in the air.
-- Only tested: that lighter, larger and harder-thrown pieces drift further, that the fan is graded, that jiggling sorts by size whatever the weights, and that everything comes down on the floor and can be scooped back.
+- Proved: under the same breeze and the same moves of the tray, a piece in the air flies the same whatever its kind, and whatever other pieces there are.
+- Proved: giving the pieces other kinds changes nothing about how any of them moves, in the tray and the scoop too. The exceptions are which are coated while the mitt is held, and which are stones while one is picked.
+- Proved: a piece lands only at ground level, and lies just as it landed until the scoop is put on its strip, which then takes it.
+- The compiler checks that a tick asks for no random numbers. Chance only mixes a new tray.
+- Only tested: the law of flight itself. Lighter, larger and harder-thrown pieces drift further, a stronger breeze carries them further, and the fan is graded. It's also only tested that jiggling sorts by size whatever the weights, and that everything comes down on the floor and can be poured back.
 
 **The purity shown is an exact count of the tray.**
 - Proved: each count is the number of pieces of that kind that are marked as in the tray. Purity is the bare kernels' share of those, rounded down to 0.1%. It's 100% exactly when the tray has kernels and nothing else.
-- Only tested: that once things settle, the pieces marked as in the tray are the ones that lie in it, and that the page prints these figures.
+- Proved: a piece from outside gains that mark only when the tray catches it, and in that very tick. Unless the heap is at rest, no piece that has gone over the rim or out of the top ends a tick with the mark.
+- Only tested: that the code's idea of "catches" and "gone" fits the tray's shape. onlooker.tests follows every piece by its position, and checks its mark after every tick of tosses, jiggles, picks, rubs, pours and wild play.
+- Only tested: that the page prints these figures, which are read back at every frame of a toss, a jiggle and a pour.
 
-The gestures, the advice, the labels and the drawing are only tested, including one whole game through the page. The sound's switch and the heap's loudness are tested, but nobody has listened to it.
+The gestures, the advice, the labels and the drawing are only tested, including one whole game through the page. The sound's switch and the heap's loudness are tested, but nobody has listened to it. No rule is left to a check at run time, though some indexes and sums are.
 
 ## What the brief left open
 
 - A coated kernel counts against purity until it's rubbed. A piece in the air isn't in the tray, so the tray reads "Empty" at the top of a toss.
+- The only way into the tray is down through its mouth. A piece that comes from beside or below it passes by, and isn't counted. Grit stops counting once it has found a gap, which it can from a few layers up, and a stone once it's flicked.
 - Grit leaves through the weave and stones by hand, since the wind takes neither.
 - The Scoop button takes the patch with the most grain. If none is spilled, it takes the thickest patch of anything.
 - New tray replaces the whole floor, and asks first if there's work to lose.
@@ -46,6 +54,6 @@ The gestures, the advice, the labels and the drawing are only tested, including 
 
 ## The code
 
-site/src/rules has the world, with no vars or views. Start at world.stet. site/src/picture draws it, and the files in site/src are the page, whose state is in session.stet.
+site/src/rules has the world, with no vars or views. Start at world.stet, whose tick has most of the claims. Those that compare two worlds are in fairness.stet. site/src/picture draws it, and the files in site/src are the page, whose state is in session.stet.
 
 The page uses Stet's look, icons, dialog, toasts, shortcuts and data_table. It leaves out tooltips, since each control has its words or an accessible name, and a phone has no hover. It leaves out extra/zoomable, since a drag here moves the tray and mustn't pan the picture.
