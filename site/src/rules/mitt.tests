@@ -24,6 +24,16 @@ test "a mitt that rests on the heap, or waves above it, frees nothing" {
   expect world.stock.rubbed == 0
 }
 
+test "a mitt that's waved level with the rim, well clear of the heap, frees nothing" {
+  var world = World(1)
+  hold(edit world, :mitt(home + xy(-150.0, 200.0)), 1.0)
+  for stroke in 0..10 {
+    hold(edit world, :mitt(home + xy(F64(stroke % 2) * 300.0 - 150.0, 110.0)), 0.3)
+  }
+
+  expect world.stock.rubbed == 0
+}
+
 test "the mitt presses only on what's in the tray" {
   place = each(Place.air, Place.ground, Place.scoop, Place.tray)
   body = Body { milligrams: 40, radius: 3.0, place, position: peg }
