@@ -13,6 +13,14 @@ pub fn Mitt.move_toward(edit self, goal: Vector) {
   @position += @velocity * tick_seconds
 }
 
+// Whether the leather itself is against some piece in the tray.
+pub fn Mitt.is_on_heap(self, bodies: [Body]) -> Bool {
+  bodies.any(body => {
+    offset = body.position - @position
+    body.place == :tray and offset.x.abs() < 48.0 and offset.y.abs() < 20.0
+  })
+}
+
 // A mitt that's on the heap presses on all that's under it, right down to the weave.
 pub fn Mitt.presses(self, body: Body) -> Bool {
   offset = body.position - @position

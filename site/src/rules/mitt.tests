@@ -1,5 +1,5 @@
 import ./body { Place }
-import ./playing { hold, play, positions_of }
+import ./playing { hold, play, positions_of, tray_of }
 import ./tally { Tally }
 import ./tray { home }
 import ./world { World }
@@ -32,6 +32,28 @@ test "a mitt that's waved level with the rim, well clear of the heap, frees noth
   }
 
   expect world.stock.rubbed == 0
+}
+
+type Depth = Int where 1 <= it <= 300
+type Gap = Int where 21 <= it <= 100
+
+// The mitt is drawn about 20 thick each way from its middle.
+test "however deep the heap, the mitt frees kernels when it's on it, and none from above it" (
+  seed: u8,
+  coated: Depth,
+  gap: Gap,
+) {
+  var world = tray_of(seed, [(:coated, coated)])
+  top = world.bodies.max_by(body => body.position.y)?.position else panic("there's a piece")
+  hold(edit world, :mitt(top + xy(0.0, 150.0)), 1.0)
+  for height in [F64(gap), 10.0] {
+    expect world.stock.rubbed == 0
+    for stroke in 0..12 {
+      hold(edit world, :mitt(top + xy(F64(stroke % 2) * 80.0 - 40.0, height)), 0.15)
+    }
+  }
+
+  expect world.stock.rubbed > 0
 }
 
 test "the mitt presses only on what's in the tray" {

@@ -8,6 +8,14 @@ import ./tray { home }
 import ./vector { xy }
 import ./world { Grip, World }
 
+// A world whose tray has just these pieces, well mixed.
+pub fn tray_of(seed: Int, amounts: [(Kind, Size)]) -> World {
+  var rng = random.new(seed)
+  var kinds = amounts.flat_map(((kind, count)) => List.filled(count, kind))
+  rng.shuffle(edit kinds)
+  World.dealing(kinds, edit rng)
+}
+
 pub fn hold(edit world: World, grip: Grip, seconds: F64, breeze: Breeze = 5) {
   end = world.seconds + seconds
   while world.seconds < end { world.tick(grip, breeze) }

@@ -1,5 +1,5 @@
 // The whole threshing floor, and how it moves on from one tick to the next.
-import random
+import random { Rng }
 import ./air { Air, Breeze, wind_speed }
 import ./body { Body, Place, same_build, tick_seconds }
 import ./flight { fly }
@@ -42,6 +42,11 @@ pub type World {
 pub fn World.new(seed: Int) -> World {
   var rng = random.new(seed)
   kinds = harvest.mixed_kinds(edit rng)
+  World.dealing(kinds, edit rng)
+}
+
+// A bare floor, and a tray in which these pieces have come to rest.
+pub fn World.dealing(kinds: [Kind], edit rng: Rng) -> World {
   var bodies = harvest.fill_tray(kinds, edit rng), heap = Heap()
   for _ in 0..settling_ticks { heap.tick(edit bodies, Tray {}) }
 
@@ -82,6 +87,9 @@ pub fn World.tick(edit self, grip: Grip, breeze: Breeze) {
   }
 
   claim weight_of(@bodies) == weight_of(old @bodies)
+
+  // Waving the mitt in the air isn't rubbing, and makes no piece.
+  claim if @bodies.size != old @bodies.size { @mitt.is_on_heap(old @bodies) }
 
   // A piece keeps its kind, weight and size, unless it's a coated kernel that's been freed.
   claim every i, was in old @bodies {
