@@ -25,8 +25,8 @@ The proofs are about `World.tick`, for every grip and breeze. That's the only wa
 
 **Rubbing a coated kernel yields one kernel and one husk, and nothing else creates or destroys a piece.**
 - Proved: at any time, each coat that has gone is one more kernel and one more husk, and the numbers of grit and stones are as they began.
-- Proved: the kernels that are freed are exactly the coated ones that the held mitt presses and wears through. Each loses its coat's weight and thickness, and each new piece is a husk, with a husk's weight and size. Every other piece keeps its kind, weight and size, wherever it is, and the total weight never changes.
-- Only tested: how far the mitt reaches, how much rubbing wears a coat through, and that a mitt at rest frees nothing. The proofs take the code's word for "presses" and "wears through".
+- Proved: no piece is made unless the mitt is held against the heap. The kernels that are freed then are exactly the coated ones that it presses and wears through. Each loses its coat's weight and thickness, and each new piece is a husk, with a husk's weight and size. Every other piece keeps its kind, weight and size, wherever it is, and the total weight never changes.
+- Only tested: how far the mitt reaches, how much rubbing wears a coat through, and that a mitt at rest frees nothing. The proofs take the code's word for "against the heap", "presses" and "wears through".
 
 **Where each piece lands follows from its own weight, size and motion.**
 - Proved: under the same breeze and the same moves of the tray, a piece in the air flies the same whatever its kind, and whatever other pieces there are.

@@ -46,7 +46,7 @@ pub fn ignores_kinds(
   one.move_surroundings(grip, breeze)
   other.move_surroundings(grip, breeze)
   prove same_but_for_kinds(one, other)
-  if grip is :mitt(_) {
+  if grip is :mitt(_) and one.mitt.is_on_heap(one.bodies) {
     spec size = one.bodies.size
     spec before = one
     spec freed = one.coming_apart(size)

@@ -1,4 +1,5 @@
 import ./body { Place }
+import ./moves { plan }
 import ./playing { hold, play, positions_of, tray_of }
 import ./tally { Tally }
 import ./tray { home }
@@ -6,12 +7,23 @@ import ./world { World }
 
 fn weight(world: World) -> Int { world.bodies.sum(body => body.milligrams) }
 
+fn rub(edit world: World) {
+  play(edit world, plan(:rub, world) else panic("it can always rub"))
+}
+
 test "rubbing frees every kernel, and the heap weighs just what it did" {
   var world = World(each(1, 2))
   before = weight(world)
-  for _ in 0..3 { play(edit world, :rub(home.x)) }
+  for _ in 0..3 { rub(edit world) }
   expect world.count(:tray) == Tally { kernels: 400, coated: 0, husks: 210, grit: 60, stones: 5 }
   expect weight(world) == before
+}
+
+test "the Rub chore reaches a heap of any depth" {
+  (kernels, coated) = each((0, 1), (10, 5), (100, 20), (360, 40))
+  var world = tray_of(1, [(:kernel, kernels), (:coated, coated)])
+  for _ in 0..3 { rub(edit world) }
+  expect world.count(:tray) == Tally { kernels: kernels + coated, husks: coated }
 }
 
 test "a mitt that rests on the heap, or waves above it, frees nothing" {

@@ -1,6 +1,6 @@
 // The practiced moves that the buttons play. They only lead the hands, just as the pointer does.
 import math { tau }
-import ./tray { home }
+import ./tray { home, weave_height }
 import ./vector { xy }
 import ./world { Grip, World }
 
@@ -10,7 +10,7 @@ pub type Chore = toss | jiggle | rub | pick | scoop
 pub type Move =
   | toss(x: F64)
   | jiggle(x: F64)
-  | rub(x: F64)
+  | rub(x: F64, tops: List<F64>)
   | pick(stones: List<Int>)
   | scoop(patch: F64)
 
@@ -20,7 +20,7 @@ pub fn plan(chore: Chore, world: World) -> Move? {
   match chore {
     :toss => :toss(x)
     :jiggle => :jiggle(x)
-    :rub => :rub(x)
+    :rub => :rub(x, heap_tops(world))
     :scoop => :scoop(try richest_patch(world))
     :pick => if world.loose_stones().is_empty() { none } else { :pick(world.loose_stones()) }
   }
@@ -31,7 +31,7 @@ pub fn Move.grip_at(self, seconds: F64) -> Grip? {
   match self {
     :toss(x) => toss(x, seconds)
     :jiggle(x) => jiggle(x, seconds)
-    :rub(x) => rub(x, seconds)
+    :rub(x, tops) => rub(x, tops, seconds)
     :scoop(patch) => scoop(patch, seconds)
     :pick(stones) => :stone(try stones.get((seconds / 0.3).to_int_clamped()))
   }
@@ -52,11 +52,28 @@ fn jiggle(x: F64, seconds: F64) -> Grip? {
   :tray(xy(x + reach * (4.5 * tau * seconds).sin(), home.y))
 }
 
-// The mitt works across the heap in small circles.
-fn rub(x: F64, seconds: F64) -> Grip? {
+// The mitt works across the top of the heap in small circles. It lingers at each end, where the
+// pieces are under it for the least time.
+fn rub(x: F64, tops: [F64], seconds: F64) -> Grip? {
   if seconds >= 3.2 { return none }
   turn = 3.0 * tau * seconds
-  :mitt(xy(x - 200.0 + 125.0 * seconds + 36.0 * turn.sin(), home.y + 68.0 + 5.0 * turn.cos()))
+  along = (150.0 * seconds - 255.0).clamp(-190.0, 190.0) + 36.0 * turn.sin()
+  top = tops[((along + rub_reach) / top_spacing).round().to_int_clamped()]
+  :mitt(xy(x + along, home.y + top + 5.0 * turn.cos()))
+}
+
+const rub_reach = 240.0
+const top_spacing = 20.0
+
+// The height of the heap, or of the weave where it's bare, from one end of a rub to the other.
+fn heap_tops(world: World) -> List<F64> {
+  heap = world.bodies.filter(body => body.place == :tray)
+  spots = heap.map(body => world.tray.locate(body.position))
+  List.filled_by((2.0 * rub_reach / top_spacing).to_int_clamped() + 1, index => {
+    along = F64(index) * top_spacing - rub_reach
+    nearby = spots.filter(spot => (spot.x - along).abs() < top_spacing)
+    nearby.map(spot => spot.y).max() else weave_height(along)
+  })
 }
 
 fn scoop(x: F64, seconds: F64) -> Grip? {

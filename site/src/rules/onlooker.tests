@@ -4,7 +4,7 @@
 import random
 import ./air { Breeze }
 import ./body { Body, tick_seconds }
-import ./moves { Move }
+import ./moves { Move, plan }
 import ./playing { wild_grip }
 import ./tray { Tray, home }
 import ./vector { Vector, xy }
@@ -80,7 +80,7 @@ test "all through a jiggle, a pick and a rub, what's counted is what lies in the
   var onlooker = Onlooker { world: World(each(1, 2)) }
   onlooker.play(:jiggle(home.x))
   onlooker.play(:pick(onlooker.world.loose_stones()))
-  onlooker.play(:rub(home.x))
+  onlooker.play(plan(:rub, onlooker.world) else panic("it can always rub"))
   left = onlooker.world.count(:tray)
   expect left.grit < 40 and left.stones < 5 and left.coated < 20
 }

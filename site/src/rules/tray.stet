@@ -36,6 +36,12 @@ pub data Tray {
   across: Vector = xy(1.0, 0.0),
 }
 
+// How high the weave is above the floor, this far along from its middle.
+pub fn weave_height(along: F64) -> F64 {
+  past_flat = min(along.abs(), rim.x) - min(along.abs(), flat_half_width)
+  bend_radius - (bend_radius * bend_radius - past_flat * past_flat).sqrt()
+}
+
 // The tray stays over the floor, and clear of the ground.
 fn within_reach(goal: Vector) -> Vector {
   xy(goal.x.clamp(rim.x + 20.0, floor_width - rim.x - 20.0), goal.y.clamp(45.0, 380.0))

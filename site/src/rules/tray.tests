@@ -28,6 +28,11 @@ test "a piece that's knocked deep into the floor isn't lost, but pushed back up"
   expect Tray {}.touch(body_at(20.0, 30.0)) is none
 }
 
+test "the weave is flat in the middle, and rises to the rim" {
+  expect weave_height(each(-95.0, 0.0, 95.0)) == 0.0
+  expect (weave_height(each(-rim.x, rim.x, 500.0)) - rim.y).abs() < 0.001
+}
+
 test "a piece is lost over either rim, or out of the top" {
   expect Tray {}.has_lost(body_at(each(-1.0, 1.0) * (rim.x + 1.0), rim.y + 4.0))
   expect Tray {}.has_lost(body_at(0.0, rim.y + headroom + 1.0))

@@ -69,11 +69,13 @@ pub fn World.tick(edit self, grip: Grip, breeze: Breeze) {
   claim @stock.dealt == old @stock.dealt
   claim never uses Random
 
-  // The kernels that are freed are just those whose coats the mitt presses and wears through. Each
-  // loses its coat's weight and thickness, and the only new pieces are a husk for each.
+  // The kernels that are freed are just those whose coats the mitt presses and wears through, while
+  // it's on the heap. Each loses its coat's weight and thickness, and the only new pieces are a
+  // husk for each.
   claim every i, was in old @bodies {
+    is_rubbing = grip is :mitt(_) and @mitt.is_on_heap(old @bodies)
     is_freed(old @stock, @stock, i)
-      == (grip is :mitt(_) and (old @stock).kinds[i] == :coated and @mitt.wears_through(was))
+      == (is_rubbing and (old @stock).kinds[i] == :coated and @mitt.wears_through(was))
   }
 
   claim every i, was in old @bodies {
@@ -134,7 +136,7 @@ pub fn World.tick(edit self, grip: Grip, breeze: Breeze) {
   }
 
   @move_surroundings(grip, breeze)
-  if grip is :mitt(_) { @rub() }
+  if grip is :mitt(_) and @mitt.is_on_heap(@bodies) { @rub() }
   if grip is :stone(index) { @pick_out(index) }
   if grip is :scoop(spot) {
     @scoop.sweep(spot, edit @bodies)
