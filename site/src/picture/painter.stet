@@ -7,6 +7,7 @@ import ../rules/tray { Tray, rim }
 import ../rules/vector { xy }
 import ../rules/world { World }
 import ./basket
+import ./layers { layer_of }
 import ./pen { Pen, oval, stroke }
 import ./pieces { PieceStamps }
 import ./stamp { Stamp }
@@ -54,15 +55,9 @@ fn mitt_angle(mitt: Mitt) -> F64 {
   -1.55 * max(1.0 - (mitt.position - peg).length() / 110.0, 0.0)
 }
 
-// A piece that falls past the rim goes behind the tray. Any other in the air is drawn with the
-// heap.
 fn Painter.draw_pieces(self, pen: Pen, world: World, layer: Place) {
   for index, body in world.bodies {
-    is_in_front =
-      body.place == :air and (body.velocity.y > 0.0 or world.tray.locate(body.position).y > rim.y)
-    if (if is_in_front { Place.tray } else { body.place }) == layer {
-      @pieces.draw(pen, index, world.stock.kinds[index], body)
-    }
+    if layer_of(world, index) == layer { @pieces.draw(pen, index, world.stock.kinds[index], body) }
   }
 }
 
