@@ -1,7 +1,8 @@
 // The purity counts the pieces that are marked as in the tray. These tests follow every piece by
-// its position, and check its mark after every tick. They measure the tray afresh, and so share
-// none of its code.
+// its position, and check its mark and where it's drawn after every tick. They measure the tray
+// afresh, and so share none of its code.
 import random
+import ../picture/layers { layer_of }
 import ./air { Breeze }
 import ./body { Body, tick_seconds }
 import ./moves { Move, plan }
@@ -39,6 +40,7 @@ fn Onlooker.tick(edit self, grip: Grip, breeze: Breeze = 5) {
     at = seen_from(@world.tray, body)
     was_passing = @passing[index]
     @passing[index] = at.y < rim.y and body.place is :air | :ground
+    @check_drawing(index, at, grip)
     if body.place == :scoop or (last_at.y - rim.y).abs() < too_close_to_call { continue }
 
     if at.y >= rim.y {
@@ -58,6 +60,15 @@ fn Onlooker.tick(edit self, grip: Grip, breeze: Breeze = 5) {
       expect clearance(at) < 0.0 or was_passing
     }
   }
+}
+
+// Below the rim, the tray shows just what it counts, and a stone that the fingers are throwing out.
+// Above the rim, it hides nothing.
+fn Onlooker.check_drawing(self, index: Int, at: Vector, grip: Grip) {
+  body = @world.bodies[index]
+  is_thrown = grip == :stone(index) and body.velocity.y > 0.0
+  is_in_view = body.place == :tray or (body.place == :air and (at.y > rim.y or is_thrown))
+  expect (layer_of(@world, index) == :tray) == is_in_view
 }
 
 fn Onlooker.hold(edit self, grip: Grip, seconds: F64, breeze: Breeze = 5) {
