@@ -32,6 +32,8 @@ pub type World {
   pub readonly heap: Heap = Heap(),
   pub readonly mitt: Mitt = Mitt {},
   pub readonly scoop: Scoop = Scoop {},
+  // The stone that the fingers are after.
+  pub readonly fingers: Int? = none,
   pub readonly air: Air = Air {},
   pub readonly seconds: F64 = 0.0,
   // How far the wind has traveled.
@@ -163,6 +165,7 @@ fn World.move_surroundings(edit self, grip: Grip, breeze: Breeze) {
   }
 
   @mitt.move_toward(if grip is :mitt(goal) { goal } else { peg })
+  @fingers = if grip is :stone(index) { index } else { none }
 }
 
 fn fly_all(edit bodies: [Body], air: Air) {
