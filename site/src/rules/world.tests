@@ -1,6 +1,6 @@
 import random
 import ./moves { Chore, plan }
-import ./playing { hold, let_fall, play, positions_of, wild_grip }
+import ./playing { hold, let_fall, play, positions_of, tray_of, wild_grip }
 import ./tray { home, rim }
 import ./vector { xy }
 
@@ -101,4 +101,11 @@ test "a kernel that comes in low over the rim stays in the tray, and doesn't dro
   var world = World { stock: Stock([:kernel]), bodies: [kernel] }
   hold(edit world, :nothing, 2.0)
   expect world.count(:tray).kernels == 1
+}
+
+test "a tray that's lifted ever so slowly takes its grain with it" {
+  var world = tray_of(1, [(:kernel, 3)])
+  while world.seconds < 200.0 { world.tick(:tray(home + xy(0.0, 0.09 * world.seconds)), 5) }
+  expect world.count(:tray).kernels == 3
+  expect world.bodies.all(body => is_in_bowl(body.position, world.tray.position))
 }
