@@ -38,7 +38,7 @@ pub fn Heap.tick(edit self, edit bodies: [Body], tray: Tray) {
   }
 
   claim every body in bodies {
-    if body.place == :tray and not @is_at_rest() { not tray.has_lost(body) }
+    if body.place == :tray { not tray.has_lost(body) }
   }
 
   claim if @is_at_rest() {

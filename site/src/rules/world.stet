@@ -134,7 +134,7 @@ pub fn World.tick(edit self, grip: Grip, breeze: Breeze) {
   }
 
   claim every body in @bodies {
-    if body.place == :tray and not @heap.is_at_rest() { not @tray.has_lost(body) }
+    if body.place == :tray { not @tray.has_lost(body) }
   }
 
   @move_surroundings(grip, breeze)

@@ -1,8 +1,9 @@
+import math { tau }
 import random
 import ./moves { Chore, plan }
 import ./playing { hold, let_fall, play, positions_of, tray_of, wild_grip }
 import ./tray { home, rim }
-import ./vector { xy }
+import ./vector { heading, xy }
 
 // Whether a point is inside a level tray, worked out afresh from the tray's measurements.
 fn is_in_bowl(point: Vector, middle: Vector) -> Bool {
@@ -101,6 +102,19 @@ test "a kernel that comes in low over the rim stays in the tray, and doesn't dro
   var world = World { stock: Stock([:kernel]), bodies: [kernel] }
   hold(edit world, :nothing, 2.0)
   expect world.count(:tray).kernels == 1
+}
+
+type Degrees = Int where 0 <= it < 360
+
+test "at any pace and in any direction, the tray carries its grain along" (degrees: Degrees) {
+  speed = each(0.05, 0.5, 5.0, 50.0)
+  var world = tray_of(1, [(:kernel, 1)])
+  start = world.tray.locate(world.bodies[0].position)
+  while speed * world.seconds < 5.0 {
+    world.tick(:tray(home + heading(F64(degrees) * tau / 360.0) * (speed * world.seconds)), 5)
+  }
+
+  expect (world.tray.locate(world.bodies[0].position) - start).length() < 2.0
 }
 
 test "a tray that's lifted ever so slowly takes its grain with it" {
