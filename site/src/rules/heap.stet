@@ -41,13 +41,14 @@ pub fn Heap.tick(edit self, edit bodies: [Body], tray: Tray) {
     if body.place == :tray { not tray.has_lost(body) }
   }
 
-  claim if @is_at_rest() {
-    identical(bodies, old bodies) and not (tray.velocity.length() > 0.1)
-  }
+  claim if @is_at_rest() { identical(bodies, old bodies) and not tray.is_moving() }
 
   piece_count = bodies.count(body => body.place == :tray)
-  is_moving = bodies.any(body => body.place == :tray and body.velocity.length() > 40.0)
-  if is_moving or piece_count != @piece_count or tray.velocity.length() > 0.1 { @wake() }
+  is_astray = bodies.any(body => {
+    body.place == :tray and (body.velocity.length() > 40.0 or tray.has_lost(body))
+  })
+
+  if is_astray or piece_count != @piece_count or tray.is_moving() { @wake() }
   @piece_count = piece_count
   @seconds_at_rest += tick_seconds
   if @is_at_rest() { @stir = 0.0 } else { @jostle(edit bodies, tray) }
@@ -71,6 +72,10 @@ spec fn Heap.lists_only_tray(self, bodies: [Body]) -> Bool {
 }
 
 fn Heap.jostle(edit self, edit bodies: [Body], tray: Tray) {
+  claim every body in bodies {
+    if body.place == :tray { not tray.has_lost(body) }
+  }
+
   @renew_contacts(bodies, tray)
   @renew_touches(bodies, tray)
   @apply_loads(edit bodies)

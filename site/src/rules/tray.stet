@@ -52,13 +52,17 @@ pub fn Tray.move_toward(edit self, goal: Vector) {
   wanted = @velocity + xy(pull.x, min(pull.y, strongest_lift)) * tick_seconds
   @velocity =
     xy(wanted.x.clamp(-top_speed.x, top_speed.x), wanted.y.clamp(-top_speed.y, top_speed.y))
-  @position += @velocity * tick_seconds
+
+  // The tray never creeps, since a heap at rest wouldn't go with it.
+  if @is_moving() { @position += @velocity * tick_seconds } else { @velocity = Vector {} }
 
   // The wrists give a little, so the leading edge dips.
   @tilt_speed = (-0.0002 * @velocity.x - @tilt) * 12.0
   @tilt += @tilt_speed * tick_seconds
   @across = heading(@tilt)
 }
+
+pub fn Tray.is_moving(self) -> Bool { @velocity.length() > 0.1 }
 
 // A tray that's let go drifts gently back to waist height.
 pub fn Tray.resting_goal(self) -> Vector {

@@ -137,6 +137,9 @@ pub fn World.tick(edit self, grip: Grip, breeze: Breeze) {
     if body.place == :tray { not @tray.has_lost(body) }
   }
 
+  // The tray can't move off and leave its heap hanging.
+  claim if @heap.is_at_rest() { identical(@tray.position, old @tray.position) }
+
   @move_surroundings(grip, breeze)
   if grip is :mitt(_) and @mitt.is_on_heap(@bodies) { @rub() }
   if grip is :stone(index) { @pick_out(index) }

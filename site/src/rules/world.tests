@@ -104,14 +104,13 @@ test "a kernel that comes in low over the rim stays in the tray, and doesn't dro
   expect world.count(:tray).kernels == 1
 }
 
-type Degrees = Int where 0 <= it < 360
-
-test "at any pace and in any direction, the tray carries its grain along" (degrees: Degrees) {
+test "at any pace and in any direction, the tray carries its grain along" {
+  direction = heading(F64(each(0..24)) * tau / 24.0)
   speed = each(0.05, 0.5, 5.0, 50.0)
   var world = tray_of(1, [(:kernel, 1)])
   start = world.tray.locate(world.bodies[0].position)
   while speed * world.seconds < 5.0 {
-    world.tick(:tray(home + heading(F64(degrees) * tau / 360.0) * (speed * world.seconds)), 5)
+    world.tick(:tray(home + direction * (speed * world.seconds)), 5)
   }
 
   expect (world.tray.locate(world.bodies[0].position) - start).length() < 2.0
