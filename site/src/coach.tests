@@ -77,3 +77,11 @@ test "a tray that's carried to the sheltered end is told to come back" {
   point(tab, 1000.0, 150.0)
   expect becomes_true(10s, () => tab.has_text(css("#coach"), "Carry the tray back"))
 }
+
+test "in a breeze that's too faint to finish with, the coach says to turn it up" {
+  tab = open_page()
+  tab.type("Breeze", "1")
+  expect tab.has_text(css("#coach"), "Turn up the breeze")
+  tab.type("Breeze", "3")
+  expect tab.has_text(css("#coach"), "press Toss")
+}
