@@ -1,9 +1,7 @@
 // The words that say what to try next, and why it works.
+import ./rules/advice { Hindrance, hindrance }
 import ./rules/moves { Chore }
 import ./session
-
-// Beyond this point, there's too little wind to carry a husk over the rim.
-const sheltered_from = 900.0
 
 table instruction(chore: Chore) -> Str {
   :toss   => "Grab the tray and flick it upward, or press Toss. The breeze will take the husks."
@@ -21,15 +19,17 @@ table lesson(chore: Chore) -> Str {
   :scoop  => "Heavy pieces land near and light ones far, so you can take the grain and leave the chaff."
 }
 
+table remedy(obstacle: Hindrance) -> Str {
+  :still_air => "Husks fall straight back in still air. Turn up the breeze, and then toss."
+  :shelter   => "The breeze dies away at this end. Carry the tray back toward the pole, and toss."
+}
+
 pub view Coach() {
+  live obstacle = hindrance(session.world, session.breeze)
+
   <p id="coach" role="status">
     match (session.advice, session.last_chore) {
-      (:next(:toss), _)
-        if session.breeze
-          == 0 => "Husks fall straight back in still air. Turn up the breeze, and then toss."
-      (:next(:toss), _)
-        if session.world.tray.position.x
-          > sheltered_from => "The breeze dies away at this end. Carry the tray back toward the pole, and toss."
+      (:next(:toss), _) if @obstacle is some(found) => "{remedy(found)}"
       (:next(chore), _) => "{instruction(chore)}"
       (:watch, some(chore)) => "{lesson(chore)}"
       (

@@ -1,4 +1,5 @@
 // What an old hand would say to do next.
+import ./air { Breeze }
 import ./moves { Chore }
 import ./tally { Tally }
 import ./world { World }
@@ -27,4 +28,15 @@ fn judge(tray: Tally, ground: Tally, has_loose_stone: Bool) -> Advice {
   }
 
   if tray.coated > 0 { :next(:rub) } else { :next(:toss) }
+}
+
+// What would keep tossing from clearing the husks.
+pub type Hindrance = still_air | shelter
+
+// Beyond this point, there's too little wind to carry a husk over the rim.
+const sheltered_from = 900.0
+
+pub fn hindrance(world: World, breeze: Breeze) -> Hindrance? {
+  if breeze == 0 { return :still_air }
+  if world.tray.position.x > sheltered_from { :shelter } else { none }
 }

@@ -1,6 +1,5 @@
 import ./moves { plan }
-import ./playing { hold, play, positions_of }
-import ./tray { home }
+import ./playing { carry, hold, play, positions_of }
 import ./world { World }
 
 test "a buried stone can't be picked out, and nor can a kernel" {
@@ -16,10 +15,7 @@ test "a buried stone can't be picked out, and nor can a kernel" {
 test "jiggled stones can all be picked out, and they clear the tray wherever it's held" {
   x = each(260.0, 400.0, 1140.0)
   var world = World(1)
-  for step in 1..=100 {
-    hold(edit world, :tray(xy(home.x + (x - home.x) * F64(step) / 100.0, home.y)), 0.06)
-  }
-
+  carry(edit world, x)
   for _ in 0..3 {
     play(edit world, :jiggle(x))
     hold(edit world, :nothing, 0.5)

@@ -32,6 +32,14 @@ pub fn play(edit world: World, move: Move, breeze: Breeze = 5) {
   let_fall(edit world, breeze: breeze)
 }
 
+// Walks the tray along the floor, gently enough to spill nothing.
+pub fn carry(edit world: World, x: F64) {
+  from = world.tray.position.x
+  for step in 1..=100 {
+    hold(edit world, :tray(xy(from + (x - from) * F64(step) / 100.0, home.y)), 0.06)
+  }
+}
+
 pub fn let_fall(edit world: World, breeze: Breeze = 5) {
   while world.bodies.any(body => body.place is :air | :scoop) { world.tick(:nothing, breeze) }
 }
