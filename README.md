@@ -48,6 +48,7 @@ The gestures, the advice, the labels and the drawing are only tested, including 
 - A coated kernel counts against purity until it's rubbed. A piece in the air isn't in the tray, so the tray reads "Empty" at the top of a toss.
 - The only way into the tray is down through its mouth. A piece that comes from beside or below it passes by, and isn't counted. Grit stops counting once it has found a gap, which it can from a few layers up, and a stone once it's flicked.
 - Grit leaves through the weave and stones by hand, since the wind takes neither.
+- A smaller heap needs a stronger breeze, from 3 for a full tray to 8 for a handful. Below that, the coach says to turn it up.
 - The Scoop button takes the patch with the most grain. If none is spilled, it takes the thickest patch of anything.
 - New tray replaces the whole floor, and asks first if there's work to lose.
 - The physics is for watching, and isn't a measurement. Gravity is gentle, pieces in the air don't collide, and the heap is one flat slice. A slice lacks most of a real heap's gaps, so small pieces are helped down past larger ones while it's shaken.

@@ -31,12 +31,23 @@ fn judge(tray: Tally, ground: Tally, has_loose_stone: Bool) -> Advice {
 }
 
 // What would keep tossing from clearing the husks.
-pub type Hindrance = still_air | shelter
+pub type Hindrance = still_air | faint_breeze | shelter
 
 // Beyond this point, there's too little wind to carry a husk over the rim.
 const sheltered_from = 900.0
 
+// A small heap lies further from the rim, so its husks have further to go. These are measured, and
+// hold anywhere short of the shelter.
+table breeze_needed(pieces: Int) -> Breeze {
+  0..=49    => 8
+  50..=99   => 6
+  100..=199 => 5
+  200..=349 => 4
+  else      => 3
+}
+
 pub fn hindrance(world: World, breeze: Breeze) -> Hindrance? {
   if breeze == 0 { return :still_air }
-  if world.tray.position.x > sheltered_from { :shelter } else { none }
+  if world.tray.position.x > sheltered_from { return :shelter }
+  if breeze < breeze_needed(world.count(:tray).total()) { :faint_breeze } else { none }
 }
