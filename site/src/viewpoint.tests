@@ -18,3 +18,10 @@ test "a phone starts close up, can step back, and fits everything in" {
   wait(200ms)
   expect tab.color_at(floor(), heap.x, heap.y).a < 100
 }
+
+test "on a phone that's held sideways, the purity doesn't cover the buttons" {
+  tab = open_page()
+  tab.resize(667, 375)
+  wait(200ms)
+  expect not tab.bounding_box(css(".toolbar")).overlaps(tab.bounding_box(css("section")))
+}
