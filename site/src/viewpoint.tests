@@ -1,4 +1,5 @@
-import test_tabs { css, wait }
+import test_tabs { BoundingBox, css, wait }
+import ./rules/tray { rim }
 import ./visiting { floor, open_page }
 
 with test_tabs
@@ -24,4 +25,32 @@ test "on a phone that's held sideways, the purity doesn't cover the buttons" {
   tab.resize(667, 375)
   wait(200ms)
   expect not tab.bounding_box(css(".toolbar")).overlaps(tab.bounding_box(css("section")))
+}
+
+test "in a window of any shape, the purity covers neither the title, the buttons nor the heap" {
+  set_time_limit(180s)
+  tab = open_page()
+  for width in [320, 480, 568, 640, 641, 740, 900, 901, 1280] {
+    for height in [320, 375, 520, 521, 800] {
+      tab.resize(width, height)
+      wait(100ms)
+      stage = tab.bounding_box(floor())
+      pixels = xy(stage.width, stage.height)
+      is_zoomed = tab.attribute("Close up", "aria-pressed") == "true"
+      seen_by = if is_zoomed { close_up(pixels, home.x) } else { whole_floor(pixels) }
+      corner = seen_by.to_screen(home + xy(-rim.x, rim.y))
+      heap = BoundingBox {
+        x: stage.x + corner.x,
+        y: stage.y + corner.y,
+        width: 2.0 * rim.x * seen_by.scale,
+        height: rim.y * seen_by.scale,
+      }
+
+      panel = tab.bounding_box(css("section"))
+      covered =
+        (tab.bounding_boxes(css("h1, .toolbar")) + [heap]).filter(box => box.overlaps(panel))
+      expect (width, height, covered.size) == (width, height, 0)
+      expect not tab.overflows_horizontally(css("html"))
+    }
+  }
 }
