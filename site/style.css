@@ -70,7 +70,7 @@ dialog h2 {
   h1 { font-size: 1.3rem }
 
   .scene > header {
-    inset: 0.6rem 0.6rem auto;
+    inset: 0.6rem 21rem auto 0.6rem;
     gap: 0.3rem 0.6rem;
   }
 
@@ -80,13 +80,17 @@ dialog h2 {
   }
 }
 
-@media (max-width: 640px) {
+/* Here the purity goes under the title, as in purity.css, and needs sky to lie on. */
+@media (max-width: 559px), (max-width: 640px) and (min-height: 521px) {
+  main { grid-template-rows: minmax(20rem, 1fr) auto }
+
   h1 {
     font-size: min(1.3rem, 4.4vw);
     line-height: 1;
   }
 
   .scene > header {
+    right: 0.6rem;
     flex-wrap: nowrap;
     justify-content: space-between;
   }

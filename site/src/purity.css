@@ -81,7 +81,7 @@ b {
   canvas { width: 21px; height: 16px }
 }
 
-@media (max-width: 640px) {
+@media (max-width: 559px), (max-width: 640px) and (min-height: 521px) {
   section {
     inset: 3.4rem 0.6rem auto;
     width: auto;
