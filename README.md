@@ -38,6 +38,7 @@ The proofs are about `World.tick`, for every grip and breeze. That's the only wa
 **The purity shown is an exact count of the tray.**
 - Proved: each count is the number of pieces of that kind that are marked as in the tray. Purity is the bare kernels' share of those, rounded down to 0.1%. It's 100% exactly when the tray has kernels and nothing else.
 - Proved: a piece from outside gains that mark only when the tray catches it, and in that very tick. No piece that has gone over the rim or out of the top ends a tick with the mark. A heap is left at rest only while the tray stays where it is.
+- Proved: a piece loses the mark only when it has gone over the rim or out of the top, is small enough for the weave, or is the stone that's picked.
 - Only tested: that the code's idea of "catches" and "gone" fits the tray's shape. onlooker.tests follows every piece by its position, and checks its mark after every tick of tosses, jiggles, picks, rubs, pours and wild play. It also checks that below the rim, a piece that isn't counted is drawn behind the tray, unless it's a stone that's being flicked out.
 - Only tested: that the page prints these figures, which are read back at every frame of a toss, a jiggle and a pour.
 

@@ -20,9 +20,9 @@ table lesson(chore: Chore) -> Str {
 }
 
 table remedy(obstacle: Hindrance) -> Str {
-  :still_air => "Husks fall straight back in still air. Turn up the breeze, and then toss."
+  :still_air    => "Husks fall straight back in still air. Turn up the breeze, and then toss."
   :faint_breeze => "Most husks would fall back in the tray. Turn up the breeze, and then toss."
-  :shelter   => "The breeze dies away at this end. Carry the tray back toward the pole, and toss."
+  :shelter      => "The breeze dies away at this end. Carry the tray back toward the pole, and toss."
 }
 
 pub view Coach() {

@@ -37,6 +37,8 @@ pub fn Heap.tick(edit self, edit bodies: [Body], tray: Tray) {
     if was.place == :tray { bodies[i].place is :tray | :air }
   }
 
+  claim every i, was in old bodies { bodies[i].place == was.place or tray.lets_out(bodies[i]) }
+
   claim every body in bodies {
     if body.place == :tray { not tray.has_lost(body) }
   }

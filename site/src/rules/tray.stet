@@ -95,6 +95,9 @@ pub fn Tray.has_lost(self, body: Body) -> Bool {
   at.y > rim.y + headroom or (at.x.abs() > rim.x and at.y > rim.y)
 }
 
+// Whether a piece is over the rim, out of the top, or small enough for the weave.
+pub spec fn Tray.lets_out(self, body: Body) -> Bool { @has_lost(body) or body.radius < gap_radius }
+
 // `inward` is the direction in which the weave pushes.
 pub data Touch { inward: Vector, overlap: F64 }
 

@@ -128,6 +128,13 @@ pub fn World.tick(edit self, grip: Grip, breeze: Breeze) {
     }
   }
 
+  // Nothing stops counting while it lies in the tray, unless it fits the weave or has been picked.
+  claim every i, was in old @bodies {
+    if was.place == :tray and @bodies[i].place != :tray {
+      @tray.lets_out(@bodies[i]) or (grip == :stone(i) and @stock.kinds[i] == :stone)
+    }
+  }
+
   // The tray's count doesn't lag behind a piece that comes in or goes out.
   claim every body in @bodies {
     if body.place == :air { not @tray.catches(body) }
