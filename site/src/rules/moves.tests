@@ -1,4 +1,5 @@
-import ./playing { hold, let_fall, play, positions_of }
+import ./playing { carry, hold, let_fall, play, positions_of, tray_of }
+import ./tally { Tally }
 import ./world { World }
 
 test "a toss in a steady breeze blows off many husks, and keeps nearly all the grain" {
@@ -38,4 +39,14 @@ test "a chore leaves the tray where it was" {
   var world = World(1)
   play(edit world, each(Move.toss(home.x), Move.jiggle(home.x)))
   expect (world.tray.position - home).length() < 1.0
+}
+
+test "at the very end of the floor, the Jiggle chore still gets all the grit out" {
+  var world = tray_of(16, [(:kernel, 400), (:grit, 60)])
+  carry(edit world, 260.0)
+  for _ in 0..6 {
+    play(edit world, plan(:jiggle, world) else panic("it can always jiggle"))
+  }
+
+  expect world.count(:tray) == Tally { kernels: 400 }
 }
