@@ -1,5 +1,6 @@
 import ./playing { carry, hold, let_fall, play, positions_of, tray_of }
 import ./tally { Tally }
+import ./vector { Vector }
 import ./world { World }
 
 test "a toss in a steady breeze blows off many husks, and keeps nearly all the grain" {
@@ -49,4 +50,30 @@ test "at the very end of the floor, the Jiggle chore still gets all the grit out
   }
 
   expect world.count(:tray) == Tally { kernels: 400 }
+}
+
+// How far a chore that starts at `x` moves the tray each way, once it's under way.
+fn swing(chore: Chore, x: F64) -> Vector {
+  var world = tray_of(1, []), path = List<Vector>()
+  hold(edit world, :tray(xy(x, home.y)), 4.0)
+  move = plan(chore, world) else panic("it needs only a tray")
+  start = world.seconds
+  while move.grip_at(world.seconds - start) is some(grip) {
+    world.tick(grip, 5)
+    if world.seconds - start > 0.3 { path.push(world.tray.position) }
+  }
+
+  xy(spread(path.map(point => point.x)), spread(path.map(point => point.y)))
+}
+
+fn spread(values: [F64]) -> F64 {
+  sorted = values.sorted()
+  sorted[sorted.size - 1] - sorted[0]
+}
+
+type Spot = Int where 0 <= it <= 1400
+
+test "wherever the tray has been dragged, a chore swings it as far as it does at home" (x: Spot) {
+  chore = each(Chore.toss, Chore.jiggle)
+  expect (swing(chore, F64(x)) - swing(chore, home.x)).length() < 0.5
 }
