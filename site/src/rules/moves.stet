@@ -1,6 +1,6 @@
 // The practiced moves that the buttons play. They only lead the hands, just as the pointer does.
 import math { tau }
-import ./tray { home, weave_height }
+import ./tray { home, weave_height, with_room }
 import ./vector { xy }
 import ./world { Grip, World }
 
@@ -45,11 +45,14 @@ fn toss(x: F64, seconds: F64) -> Grip? {
   none
 }
 
-// The shaking swells and dies away, so that the tray ends where it began.
+const jiggle_reach = 18.0
+
+// The shaking swells and dies away, so that the tray ends where it began. At the end of the floor
+// it steps in first, since half a stroke leaves grit lodged in the heap.
 fn jiggle(x: F64, seconds: F64) -> Grip? {
   if seconds >= 3.0 { return none }
-  reach = 18.0 * min(2.0 * seconds, 1.0) * (4.0 * (2.85 - seconds)).clamp(0.0, 1.0)
-  :tray(xy(x + reach * (4.5 * tau * seconds).sin(), home.y))
+  reach = jiggle_reach * min(2.0 * seconds, 1.0) * (4.0 * (2.85 - seconds)).clamp(0.0, 1.0)
+  :tray(xy(with_room(x, jiggle_reach) + reach * (4.5 * tau * seconds).sin(), home.y))
 }
 
 // The mitt works across the top of the heap in small circles. It lingers at each end, where the

@@ -43,8 +43,12 @@ pub fn weave_height(along: F64) -> F64 {
 }
 
 // The tray stays over the floor, and clear of the ground.
-fn within_reach(goal: Vector) -> Vector {
-  xy(goal.x.clamp(rim.x + 20.0, floor_width - rim.x - 20.0), goal.y.clamp(45.0, 380.0))
+fn within_reach(goal: Vector) -> Vector { xy(with_room(goal.x, 0.0), goal.y.clamp(45.0, 380.0)) }
+
+// The nearest place to `x` from which the tray can go this far each way.
+pub fn with_room(x: F64, room: F64) -> F64 {
+  margin = rim.x + 20.0 + room
+  x.clamp(margin, floor_width - margin)
 }
 
 pub fn Tray.move_toward(edit self, goal: Vector) {
