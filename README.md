@@ -19,6 +19,13 @@ It's written in Stet, whose pages are experimental. It has been tried only in Ch
     stet test           # the page's tests need Chromium
     stet release        # writes the site to site/dist
 
+## Open questions
+
+- Should a reload keep the tray, or at least warn? It now loses the work without a word.
+- Should lifting the scoop stop it gathering? It now slides along the ground under the pointer, however high that is, so carrying it up to the tray by hand takes every strip on the way.
+- Should several chores be able to wait? One does now, and a later press replaces it.
+- Should the keyboard choose a strip of the fan, or carry the tray? Only a pointer can. The keys can still finish a tray, and gather the whole floor.
+
 ## The rules
 
 The proofs are about `World.tick`, for every grip and breeze. That's the only way that the page changes a world, short of dealing a new tray, so a second way would need the same claims. They're proved of the source, and don't cover what's drawn, or a tick that panics.
