@@ -13,8 +13,9 @@ pub const strip_reach = 42.0
 // `tip` runs from 0 when it's level to 1 when it's pouring.
 pub data Scoop { position: Vector = resting_place, tip: F64 = 0.0 }
 
+// Whether a scoop that's held at this spot is down on the strip where a piece lies.
 pub spec fn lies_in_strip(body: Body, spot: Vector) -> Bool {
-  body.place == :ground and (body.position.x - spot.x).abs() <= 42.0
+  body.place == :ground and spot.y < 100.0 and (body.position.x - spot.x).abs() <= 42.0
 }
 
 // Takes the scoop to a spot on the ground, and gathers what's there. Nothing is picked up on the

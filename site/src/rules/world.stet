@@ -106,7 +106,7 @@ pub fn World.tick(edit self, grip: Grip, breeze: Breeze) {
     if was.place == :air { identical(@bodies[i], after_catch(flown(was, @air), @tray)) }
   }
 
-  // A piece lies just as it landed, until the scoop is put on its strip of the ground.
+  // A piece lies just as it landed, until the scoop is down on its strip of the ground.
   claim every i, was in old @bodies {
     if was.place == :ground {
       if grip is :scoop(spot) and lies_in_strip(was, spot) {
@@ -114,6 +114,13 @@ pub fn World.tick(edit self, grip: Grip, breeze: Breeze) {
       } else {
         identical(@bodies[i], was)
       }
+    }
+  }
+
+  // A lifted scoop gains no piece, and drops none.
+  claim every i, was in old @bodies {
+    if grip is :scoop(spot) and spot.y >= 100.0 {
+      (@bodies[i].place == :scoop) == (was.place == :scoop)
     }
   }
 
