@@ -8,7 +8,7 @@ A woven tray of threshed grain, an evening breeze, and 635 pieces that each move
 | Jiggle | Shake it from side to side | J | Stones rise, and grit sifts out through the weave |
 | Rub | Take the mitt from the pole, and scrub the heap | R | Coated kernels come apart |
 | Pick | Tap a stone that has a ring | P | It's flicked out |
-| Scoop | Drag along the ground, and let go | S | That part of the fan is poured back in |
+| Scoop | Drag along the ground, lift it over what you don't want, and let go | S | That part of the fan is poured back in |
 
 Each chore has a button too, and a line above the buttons says what to try next. A slider sets the breeze. **Count** shows where every piece is, and **Close up**, which is how a phone starts, zooms in on the tray. Nothing is saved, so a reload gives a new tray.
 
@@ -22,7 +22,6 @@ It's written in Stet, whose pages are experimental. It has been tried only in Ch
 ## Open questions
 
 - Should a reload keep the tray, or at least warn? It now loses the work without a word.
-- Should lifting the scoop stop it gathering? It now slides along the ground under the pointer, however high that is, so carrying it up to the tray by hand takes every strip on the way.
 - Should several chores be able to wait? One does now, and a later press replaces it.
 - Should the keyboard choose a strip of the fan, or carry the tray? Only a pointer can. The keys can still finish a tray, and gather the whole floor.
 
@@ -38,9 +37,13 @@ The proofs are about `World.tick`, for every grip and breeze. That's the only wa
 **Where each piece lands follows from its own weight, size and motion.**
 - Proved: under the same breeze and the same moves of the tray, a piece in the air flies the same whatever its kind, and whatever other pieces there are.
 - Proved: giving the pieces other kinds changes nothing about how any of them moves, in the tray and the scoop too. The exceptions are which are coated while the mitt is held, and which are stones while one is picked.
-- Proved: a piece lands only at ground level, and lies just as it landed until the scoop is put on its strip, which then takes it.
+- Proved: a piece lands only at ground level, and lies just as it landed until the scoop is down on its strip, which then takes it.
 - The compiler checks that a tick asks for no random numbers. Chance only mixes a new tray.
 - Only tested: the law of flight itself. Lighter, larger and harder-thrown pieces drift further, a stronger breeze carries them further, and the fan is graded. It's also only tested that jiggling sorts by size whatever the weights, and that everything comes down on the floor and can be poured back.
+
+**A lifted scoop never gains a piece, and drops none until it's let go.** It's down at any height where a press takes it up. Above that it follows the pointer, and once it's put down it gathers from there on.
+- Proved: in a tick with the scoop held above the floor, it holds the same pieces before and after. At any height, a piece leaves it only once it's no longer held.
+- Only tested: that the hand follows the pointer. Drawn paths check that it takes the ground that the pointer was down on, and no other. After a fast sweep, the hand takes a moment to catch up before it lifts.
 
 **The purity shown is an exact count of the tray.**
 - Proved: each count is the number of pieces of that kind that are marked as in the tray. Purity is the bare kernels' share of those, rounded down to 0.1%. It's 100% exactly when the tray has kernels and nothing else.

@@ -20,6 +20,7 @@ test "a flick of the tray tosses husks out, and one quick sweep of the ground br
   point(tab, 20.0, 0.0)
   tab.pointer_up()
   wait(3s)
+  expect tab.texts(css("#fraction")) == ["360 kernels in 635 pieces"]
   expect shown(tab, :husk) == 170 and shown(tab, :kernel) == 360
 }
 

@@ -1,6 +1,7 @@
 // What a press takes hold of, and how a drag leads the hands.
 import ./body { tick_seconds }
 import ./moves { Chore }
+import ./scoop { is_on_floor }
 import ./tray { headroom, rim }
 import ./vector { Vector }
 import ./world { Grip, World }
@@ -32,34 +33,65 @@ pub fn target_at(world: World, point: Vector, slack: F64) -> Target? {
     return :tray(world.tray.position - point)
   }
 
-  if point.y < 100.0 { :ground } else { none }
+  if is_on_floor(point) { :ground } else { none }
 }
 
 // A flick or a tap can be over within one frame, so the hands follow through for a moment.
 const follow_through_seconds = 0.22
 
-// `hand` chases `pointer` a little at a time, so that a fast sweep skips none of the ground.
-pub type Drag { target: Target, pointer: Vector, hand: Vector, seconds_left: F64? = none }
+const longest_step = 40.0
+
+// `hand` chases `pointer` a little at a time, so that a fast sweep skips none of the ground. On its
+// way it calls at `stops`, where the scoop was lifted and put down, so that it doesn't cut across
+// ground that the pointer passed over.
+pub type Drag {
+  target: Target,
+  pointer: Vector,
+  hand: Vector,
+  stops: Deque<Vector> = Deque(),
+  seconds_left: F64? = none,
+}
 
 pub fn Drag.new(target: Target, point: Vector) -> Drag {
   Drag { target, pointer: point, hand: point }
 }
 
-pub fn Drag.move_to(edit self, point: Vector) { @pointer = point }
+pub fn Drag.move_to(edit self, point: Vector) {
+  if @target == :ground and is_on_floor(point) != is_on_floor(@pointer) {
+    @stops.push_back(@pointer)
+    @stops.push_back(point)
+  }
+
+  @pointer = point
+}
+
 pub fn Drag.let_go(edit self) { @seconds_left = follow_through_seconds }
 
 // The grip for the next tick, or none once the drag is over.
 pub fn Drag.next_grip(edit self) -> Grip? {
-  if @seconds_left is some(left) {
+  if @seconds_left is some(left) and @stops.is_empty() {
     if left <= 0.0 { return none }
     @seconds_left = left - tick_seconds
   }
 
-  @hand += (@pointer - @hand).limited_to(40.0)
+  @move_hand()
   match @target {
     :tray(offset) => :tray(@hand + offset)
     :mitt => :mitt(@hand)
     :stone(index) => :stone(index)
     :ground => :scoop(@hand)
+  }
+}
+
+fn Drag.move_hand(edit self) {
+  goal = @stops.first() else @pointer
+
+  // A lifted scoop has no ground to cover, so it goes straight there.
+  is_lifted = @target == :ground and not (is_on_floor(@hand) and is_on_floor(goal))
+  if is_lifted or (goal - @hand).length() <= longest_step {
+    @hand = goal
+    _ = @stops.pop_front()
+  } else {
+    @hand += (goal - @hand).limited_to(longest_step)
   }
 }

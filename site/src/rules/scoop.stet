@@ -10,6 +10,9 @@ pub const resting_place = xy(270.0, -50.0)
 // It takes a whole strip of the fan, from front to back, and this far to each side.
 pub const strip_reach = 42.0
 
+// Any higher than this, a press doesn't take up the scoop, and one that's held is lifted.
+pub fn is_on_floor(point: Vector) -> Bool { point.y < 100.0 }
+
 // `tip` runs from 0 when it's level to 1 when it's pouring.
 pub data Scoop { position: Vector = resting_place, tip: F64 = 0.0 }
 
@@ -18,8 +21,8 @@ pub spec fn lies_in_strip(body: Body, spot: Vector) -> Bool {
   body.place == :ground and spot.y < 100.0 and (body.position.x - spot.x).abs() <= 42.0
 }
 
-// Takes the scoop to a spot on the ground, and gathers what's there. Nothing is picked up on the
-// way.
+// Takes the scoop to a spot, and gathers what's there if that's on the floor. Nothing is picked up
+// on the way.
 pub fn Scoop.sweep(edit self, spot: Vector, edit bodies: [Body]) {
   claim every i, was in old bodies {
     if was.place == :scoop or lies_in_strip(was, spot) {
@@ -27,6 +30,11 @@ pub fn Scoop.sweep(edit self, spot: Vector, edit bodies: [Body]) {
     } else {
       identical(bodies[i], was)
     }
+  }
+
+  if not is_on_floor(spot) {
+    @carry(spot, 0.0, 25.0, edit bodies)
+    return
   }
 
   for edit body in bodies {
