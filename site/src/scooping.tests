@@ -1,15 +1,12 @@
 import test_tabs { BrowserTab, css, wait }
 import ./rules/vector { xy }
-import ./visiting { floor, is_drawn, on_screen, open_page, point, shown }
+import ./visiting { floor, is_drawn, on_screen, open_small_page, point, shown }
 
 with test_tabs
 
 // All of the grit lies under the tray, and most of the husks lie downwind.
 fn open_on_a_fan() -> BrowserTab {
-  tab = open_page()
-
-  // A small window is much quicker to paint.
-  tab.resize(700, 500)
+  tab = open_small_page()
   for _ in 0..2 {
     tab.click("Toss")
     wait(2500ms)

@@ -14,6 +14,14 @@ pub fn open_page() -> BrowserTab {
   tab
 }
 
+// A small window is much quicker to paint. This one still shows the whole floor.
+pub fn open_small_page() -> BrowserTab {
+  tab = open_page()
+  tab.resize(700, 500)
+  wait(100ms)
+  tab
+}
+
 // The count that the panel shows for one kind.
 pub fn shown(tab: BrowserTab, kind: Kind) -> Int {
   tab.texts(css("#counts b"))[Int(kind)].to_int() else panic("a count is a number")
