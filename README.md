@@ -22,12 +22,11 @@ It's written in Stet, whose pages are experimental. It has been tried only in Ch
 ## Open questions
 
 - Should a reload keep the tray, or at least warn? It now loses the work without a word.
-- Should several chores be able to wait? One does now, and a later press replaces it.
 - Should the keyboard choose a strip of the fan, or carry the tray? Only a pointer can. The keys can still finish a tray, and gather the whole floor.
 
 ## The rules
 
-The proofs are about `World.tick`, for every grip and breeze. That's the only way that the page changes a world, short of dealing a new tray, so a second way would need the same claims. They're proved of the source, and don't cover what's drawn, or a tick that panics.
+The proofs about the world are about `World.tick`, for every grip and breeze. That's the only way that the page changes a world, short of dealing a new tray, so a second way would need the same claims. They're proved of the source, and don't cover what's drawn, or a tick that panics.
 
 **Rubbing a coated kernel yields one kernel and one husk, and nothing else creates or destroys a piece.**
 - Proved: at any time, each coat that has gone is one more kernel and one more husk, and the numbers of grit and stones are as they began.
@@ -44,6 +43,10 @@ The proofs are about `World.tick`, for every grip and breeze. That's the only wa
 **A lifted scoop never gains a piece, and drops none until it's let go.** It's down at any height where a press takes it up. Above that it follows the pointer, and once it's put down it gathers from there on.
 - Proved: in a tick with the scoop held above the floor, it holds the same pieces before and after. At any height, a piece leaves it only once it's no longer held.
 - Only tested: that the hand follows the pointer. Drawn paths check that it takes the ground that the pointer was down on, and no other. After a fast sweep, the hand takes a moment to catch up before it lifts.
+
+**Every press of a chore is played once, in order, or answered by a notice, unless a hand or a new tray has cancelled it.** Up to three chores wait behind the one that's playing, and their buttons say so. A further press is refused. A chore works on what's there when its turn comes, and if that's nothing, it says so and the next goes on. Taking hold of anything drops all that wait, and so does a new tray. A key that's pressed while something is held waits until that's let go.
+- Proved: the queue gives chores back once each, in the order that they joined. It refuses one exactly when three are waiting, and is then unchanged.
+- Only tested: that the page puts each press in the queue, plays what comes out or gives the notice, and shows what's waiting.
 
 **The purity shown is an exact count of the tray.**
 - Proved: each count is the number of pieces of that kind that are marked as in the tray. Purity is the bare kernels' share of those, rounded down to 0.1%. It's 100% exactly when the tray has kernels and nothing else.

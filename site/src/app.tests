@@ -53,7 +53,7 @@ test "with the breeze turned off, the husks come back too" {
   expect shown(tab, :husk) > 165
 }
 
-test "a chore that's asked for during a toss waits its turn" {
+test "a chore that's asked for twice during a toss waits its turn, and plays twice" {
   set_time_limit(120s)
   tab = open_page()
   tab.click("Toss")
@@ -62,6 +62,8 @@ test "a chore that's asked for during a toss waits its turn" {
   wait(1s)
   expect tab.name_of(css(".playing")) == "Toss"
   wait(1s)
+  expect tab.name_of(css(".playing")) == "Jiggle"
+  wait(3s)
   expect tab.name_of(css(".playing")) == "Jiggle"
   wait(3s)
   expect tab.count(css(".playing")) == 0 and shown(tab, :grit) < 50

@@ -38,6 +38,7 @@ test "a new tray asks before it throws work away, and drops the chores that were
   tab.click("Toss")
   wait(1100ms)
   tab.click("Jiggle")
+  expect tab.count(css(".waiting")) == 1
   tab.click("New tray")
   expect tab.is_visible("Start a new tray?")
   tab.click("Cancel")
@@ -46,7 +47,7 @@ test "a new tray asks before it throws work away, and drops the chores that were
   tab.click("Start over")
   wait(500ms)
   expect tab.texts(css("#fraction")) == ["360 kernels in 635 pieces"]
-  expect tab.count(css(".playing")) == 0
+  expect tab.count(css(".playing, .waiting")) == 0
 }
 
 test "pressing whichever button is lit ends with all the grain, clean" {

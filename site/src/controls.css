@@ -15,6 +15,7 @@
 }
 
 button {
+  position: relative;
   height: auto;
   gap: 0.7rem;
   padding: 0.5rem 0.4rem;
@@ -38,6 +39,20 @@ button.advised {
 button.playing {
   border-color: var(--gold);
   background: #5a3d1e;
+}
+
+.waiting {
+  position: absolute;
+  top: -0.45rem;
+  left: 50%;
+  padding: 0 0.35rem;
+  border-radius: 1rem;
+  color: var(--earth);
+  background: var(--gold);
+  font-size: 0.7rem;
+  font-weight: 600;
+  translate: -50%;
+  white-space: nowrap;
 }
 
 .controls :global(svg) {

@@ -25,6 +25,11 @@ pub view Controls() {
     <div class="chores" role="group" aria-label="Chores">
       for chore in Chore.all { <ChoreButton chore={chore}/> }
     </div>
+    <p id="waiting" class="sr-only" role="status">
+      if not session.waiting.chores.is_empty() {
+        "Waiting: {session.waiting.chores.map(chore => label(chore)).join(", ")}"
+      }
+    </p>
     <label class="breeze">
       <span><Icon name={icons.wind}/>"Breeze" <small>{describe(session.breeze)}</small></span>
       <input
@@ -40,8 +45,11 @@ pub view Controls() {
 }
 
 view ChoreButton(chore: Chore) {
+  live times_waiting = session.waiting.chores.count(other => other == chore)
+
   <button
     aria-label={label(chore)}
+    aria-describedby={if @times_waiting > 0 { "waiting-{chore.name}" } else { none }}
     class.advised={session.advice == :next(chore)}
     class.playing={session.chore == chore}
     on.click={session.ask_for(chore)}
@@ -54,5 +62,10 @@ view ChoreButton(chore: Chore) {
       :scoop => <Icon name={icons.shovel}/>
     }
     <span>{label(chore)} <small>{purpose(chore)}</small></span>
+    if @times_waiting > 0 {
+      <span id="waiting-{chore.name}" class="waiting">
+        if @times_waiting == 1 { "waiting" } else { "{@times_waiting} waiting" }
+      </span>
+    }
   </button>
 }

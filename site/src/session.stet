@@ -5,6 +5,7 @@ import ./rules/air { Breeze }
 import ./rules/body { tick_seconds }
 import ./rules/dragging { Drag, Target }
 import ./rules/moves { Chore, Move, plan }
+import ./rules/queue { Queue }
 import ./rules/vector { Vector }
 import ./rules/world { Grip, World }
 
@@ -13,11 +14,11 @@ data Playing { chore: Chore, move: Move, since: F64 }
 pub var world = new_world()
 pub var breeze: Breeze = 5
 pub var last_chore: Chore? = none
+pub var waiting = Queue()
 
 var has_begun = false
 var drag: Drag? = none
 var playing: Playing? = none
-var next_chore: Chore? = none
 
 // The world moves in whole ticks, so that it's the same at any frame rate. This is the time left
 // over.
@@ -28,6 +29,9 @@ pub live chore = @playing?.chore
 pub live advice = advise(@world)
 pub live has_work_to_lose = @has_begun and @advice is not :clean(_, 0)
 
+// A chore that could be playing never takes up a place in the queue.
+tested claim @waiting.chores.is_empty() or @playing is not none or @drag is not none
+
 fn new_world() -> World { World(Random.below(1_000_000)) }
 
 pub fn start_over() {
@@ -36,13 +40,16 @@ pub fn start_over() {
   @last_chore = none
   @drag = none
   @playing = none
-  @next_chore = none
+  @waiting = Queue()
 }
 
 pub fn set_breeze(strength: Breeze) { @breeze = strength }
 
-// A move that's cut short throws grain everywhere, so a chore waits for the one before it.
-pub fn ask_for(wanted: Chore) { @next_chore = wanted }
+// A move that's cut short throws grain everywhere, so a chore waits for those before it.
+pub fn ask_for(wanted: Chore) {
+  if not @waiting.join(wanted) { toasts.show("Three chores are already waiting.") }
+  start_next_chore()
+}
 
 // A person's own hands take over from any chore.
 pub fn grab(target: Target, point: Vector) {
@@ -50,7 +57,7 @@ pub fn grab(target: Target, point: Vector) {
   @last_chore = target.chore()
   @drag = Drag(target, point)
   @playing = none
-  @next_chore = none
+  @waiting = Queue()
 }
 
 pub fn drag_to(point: Vector) {
@@ -65,23 +72,25 @@ pub fn advance(seconds: F64) {
   @spare_seconds += seconds
   while @spare_seconds >= tick_seconds {
     @spare_seconds -= tick_seconds
-    if @playing is none and @drag is none { start_next_chore() }
     grip = dragged_grip() else played_grip()
     @world.tick(grip, @breeze)
+    start_next_chore()
   }
 }
 
+// If the hands are free, they take up the first waiting chore that has something to work on.
 fn start_next_chore() {
-  wanted = @next_chore else return
-  @next_chore = none
-  move = plan(wanted, @world) else {
-    toasts.show(excuse(wanted))
-    return
-  }
+  while @playing is none and @drag is none {
+    wanted = @waiting.next() else return
+    move = plan(wanted, @world) else {
+      toasts.show(excuse(wanted))
+      continue
+    }
 
-  @has_begun = true
-  @last_chore = wanted
-  @playing = Playing { chore: wanted, move, since: @world.seconds }
+    @has_begun = true
+    @last_chore = wanted
+    @playing = Playing { chore: wanted, move, since: @world.seconds }
+  }
 }
 
 // Only scooping and picking can have nothing to work on.

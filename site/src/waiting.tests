@@ -1,12 +1,26 @@
 import random
 import test_tabs { BrowserTab, css, wait }
-import ./visiting { open_small_page }
+import ./visiting { open_small_page, point }
 
 with test_tabs
+
+const refusal = "Three chores are already waiting."
 
 // The name of the button whose chore is playing.
 fn playing(tab: BrowserTab) -> Text? {
   if tab.count(css(".playing")) == 0 { none } else { tab.name_of(css(".playing")) }
+}
+
+// What each button says about waiting, to the eye and to a screen reader alike.
+fn waiting(tab: BrowserTab) -> List<Text> {
+  badges = ["Toss"[..], "Jiggle", "Rub", "Pick", "Scoop"].filter_map(name => {
+    id = try tab.attribute(name, "aria-describedby")
+    badge = css("button[aria-label={name}] #{id}")
+    "{name}: {tab.texts(badge).join("")}"
+  })
+
+  expect tab.count(css(".waiting")) == badges.size
+  badges
 }
 
 fn press_in_turn(tab: BrowserTab, names: [Str], gap: Duration) {
@@ -21,16 +35,79 @@ test "three chores that are pressed within a second play in that order, once eac
   set_time_limit(120s)
   tab = open_small_page()
   press_in_turn(tab, ["Toss", "Jiggle", "Rub"], 300ms)
-  expect playing(tab) == "Toss"
+  expect playing(tab) == "Toss" and waiting(tab) == ["Jiggle: waiting", "Rub: waiting"]
+  expect tab.texts(css("#waiting")) == ["Waiting: Jiggle, Rub"]
   wait(2s)
-  expect playing(tab) == "Jiggle"
+  expect playing(tab) == "Jiggle" and waiting(tab) == ["Rub: waiting"]
   wait(3s)
-  expect playing(tab) == "Rub"
+  expect playing(tab) == "Rub" and waiting(tab).is_empty()
   wait(3s)
   expect playing(tab) is none
 }
 
-const refusal = "Three chores are already waiting."
+test "taking hold of the tray drops the chores that wait" {
+  set_time_limit(120s)
+  tab = open_small_page()
+  press_in_turn(tab, ["Toss", "Jiggle", "Rub"], 300ms)
+  expect waiting(tab).size == 2
+  point(tab, 400.0, 230.0)
+  tab.pointer_down()
+  expect waiting(tab).is_empty()
+  tab.pointer_up()
+  for _ in 0..8 {
+    wait(400ms)
+    expect playing(tab) is none
+  }
+}
+
+test "a key that's pressed while the tray is held waits until it's let go" {
+  set_time_limit(120s)
+  tab = open_small_page()
+  point(tab, 400.0, 150.0)
+  tab.pointer_down()
+  tab.press("j")
+  wait(500ms)
+  expect playing(tab) is none and waiting(tab) == ["Jiggle: waiting"]
+  tab.pointer_up()
+  wait(500ms)
+  expect playing(tab) == "Jiggle" and waiting(tab).is_empty()
+}
+
+test "of five presses of Toss, three wait, the fifth is refused, and four tosses play" {
+  set_time_limit(120s)
+  tab = open_small_page()
+  press_in_turn(tab, ["Toss", "Toss", "Toss", "Toss"], 200ms)
+  expect waiting(tab) == ["Toss: 3 waiting"] and not tab.is_visible(refusal)
+  press_in_turn(tab, ["Toss"], 200ms)
+  expect waiting(tab) == ["Toss: 3 waiting"] and tab.is_visible(refusal)
+  for badge in ["Toss: 2 waiting"[..], "Toss: waiting", ""] {
+    wait(2400ms)
+    expect playing(tab) == "Toss" and waiting(tab).join(", ") == badge
+  }
+
+  wait(2400ms)
+  expect playing(tab) is none
+}
+
+test "a chore with nothing to work on says so when its turn comes, and the next one goes on" {
+  set_time_limit(120s)
+  tab = open_small_page()
+  press_in_turn(tab, ["Rub", "Scoop", "Toss"], 300ms)
+  while playing(tab) == "Rub" {
+    expect tab.count(css(".toast")) == 0
+    wait(100ms)
+  }
+
+  expect tab.is_visible("There's nothing on the ground to scoop.") and playing(tab) == "Toss"
+}
+
+test "a chore works on what the one before it has left" {
+  set_time_limit(120s)
+  tab = open_small_page()
+  press_in_turn(tab, ["Jiggle", "Scoop"], 0ms)
+  wait(3300ms)
+  expect playing(tab) == "Scoop" and tab.count(css(".toast")) == 0
+}
 
 // These chores always have something to work on.
 table Steady | label: Str | shortcut: Str | milliseconds: Int {
