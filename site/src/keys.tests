@@ -1,5 +1,5 @@
 import test_tabs { css, wait }
-import ./visiting { open_page, open_small_page }
+import ./visiting { open_page, open_small_page, point }
 
 with test_tabs
 
@@ -39,4 +39,30 @@ test "holding T down for five seconds plays one toss" {
   tab.key_up("t")
   wait(200ms)
   expect tab.count(css(".playing, .waiting, .toast")) == 0
+}
+
+test "any key that asks for a chore counts once, however long it's held" {
+  set_time_limit(120s)
+  tab = open_small_page()
+  for command in commands {
+    for key in [command.keys[..], "enter", "space"] {
+      // While the tray is held, every press waits where it can be counted.
+      point(tab, 400.0, 150.0)
+      tab.pointer_down()
+      tab.focus(command.label)
+      tab.key_down(key)
+      for _ in 0..3 { tab.key_repeat(key) }
+      tab.key_up(key)
+      expect (key, tab.texts(css("#waiting")).join("")) == (key, "Waiting: {command.label}")
+      tab.pointer_up()
+    }
+  }
+}
+
+test "a held arrow key still slides the breeze along" {
+  tab = open_page()
+  tab.focus("Breeze")
+  tab.key_down("right")
+  tab.key_repeat("right")
+  expect tab.value("Breeze") == "7"
 }
