@@ -44,7 +44,7 @@ The proofs about the world are about `World.tick`, for every grip and breeze. Th
 - Proved: in a tick with the scoop held above the floor, it holds the same pieces before and after. At any height, a piece leaves it only once it's no longer held.
 - Only tested: that the hand follows the pointer. Drawn paths check that it takes the ground that the pointer was down on, and no other. After a fast sweep, the hand takes a moment to catch up before it lifts.
 
-**Every press of a chore is played once, in order, or answered by a notice, unless a hand or a new tray has cancelled it.** Up to three chores wait behind the one that's playing, and their buttons say so. A further press is refused. A chore works on what's there when its turn comes, and if that's nothing, it says so and the next goes on. Taking hold of anything drops all that wait, and so does a new tray. A key that's pressed while something is held waits until that's let go.
+**Every press of a chore is played once, in order, or answered by a notice, unless a hand or a new tray has cancelled it.** Up to three chores wait behind the one that's playing, and their buttons say so. A further press is refused. A chore works on what's there when its turn comes, and if that's nothing, it says so and the next goes on. Taking hold of anything drops all that wait, and so does a new tray. A key that's held down counts as one press, and one that's pressed during a drag waits until that's over.
 - Proved: the queue gives chores back once each, in the order that they joined. It refuses one exactly when three are waiting, and is then unchanged.
 - Only tested: that the page puts each press in the queue, plays what comes out or gives the notice, and shows what's waiting.
 

@@ -16,7 +16,9 @@ pub view About(on.close) {
       <li><b>"Jiggle"</b>" it in short strokes. Stones rise, and grit drops through the weave."</li>
       <li><b>"Rub"</b>" the heap with the mitt from the pole, to free the coated kernels."</li>
       <li><b>"Pick"</b>" out a stone by tapping it, once it's on top and has a ring."</li>
-      <li><b>"Scoop"</b>" by dragging along the ground. Lift it to pass over, and let go to pour."</li>
+      <li>
+        <b>"Scoop"</b>" by dragging along the ground. Lift it to pass over, and let go to pour."
+      </li>
     </ul>
     <p>
       "Purity is the number of bare kernels in the tray, out of all the pieces in it. See if you "

@@ -13,6 +13,7 @@ pub const commands: List<Command<Chore>> = [
 
 var listener = shortcuts.Listener()
 
+// A key that's held down counts as one press.
 pub fn press(event: KeyEvent) {
-  if @listener.press(event, commands) is some(chore) { session.ask_for(chore) }
+  if @listener.press(event, commands) is some(chore) and not event.repeat { session.ask_for(chore) }
 }
