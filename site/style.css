@@ -51,6 +51,12 @@ main > footer {
   --toasts-inset: auto 1rem 11rem auto;
 }
 
+/* A notice has no use for its toast's button, or for the key that leads to it. See notices.stet. */
+.toast button:empty,
+.toast kbd {
+  display: none;
+}
+
 .kind-kernel { --kind: #f0ab35 }
 .kind-coated { --kind: #95ad4a }
 .kind-husk { --kind: #efe4bd }
@@ -94,4 +100,9 @@ dialog h2 {
     flex-wrap: nowrap;
     justify-content: space-between;
   }
+}
+
+/* An upright phone has room for just one notice below the tray, so they go in the sky. */
+@media (max-width: 640px) and (orientation: portrait) {
+  .toasts { --toasts-inset: 9.7rem 0.6rem auto auto }
 }

@@ -1,11 +1,11 @@
 import site
 import widgets/dialog
-import widgets/toasts
 import ./about { About }
 import ./coach { Coach, Verdict }
 import ./controls { Controls }
 import ./keys
 import ./ledger { Ledger }
+import ./notices { Notices }
 import ./purity { Purity }
 import ./session
 import ./stage { Stage }
@@ -37,6 +37,6 @@ view Page() {
     }
     if @is_reading { <About on.close={@is_reading = false}/> }
     <dialog.ConfirmDialog/>
-    <toasts.ToastList/>
+    <Notices/>
   </main>
 }

@@ -37,7 +37,7 @@ test "five presses of Pick on a phone bring one notice, which leaves the tray in
     wait(200ms)
   }
 
-  expect tab.count(css(".toast")) == 1 and tab.is_visible(buried)
+  expect tab.texts(css(".toast")) == ["{buried} ×"] and tab.texts(css(".toast button")) == ["×"]
   expect not is_tray_covered(tab)
 }
 
@@ -86,4 +86,12 @@ test "on an upright phone, three different notices all show, once each and clear
   wait(500ms)
   expect [copies(tab, buried), copies(tab, bare), copies(tab, refusal)] == [1, 1, 1]
   expect not is_tray_covered(tab)
+}
+
+test "two waiting chores that give the same notice at the same moment show it once" {
+  set_time_limit(120s)
+  tab = open_small_page()
+  for key in ["r", "s", "s"] { tab.press(key) }
+  wait(3500ms)
+  expect tab.texts(css(".toast")) == ["{bare} ×"]
 }

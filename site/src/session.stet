@@ -1,5 +1,5 @@
 // The world that's on the page, and what's being done to it.
-import widgets/toasts
+import ./notices { Notice }
 import ./rules/advice { advise }
 import ./rules/air { Breeze }
 import ./rules/body { tick_seconds }
@@ -47,7 +47,7 @@ pub fn set_breeze(strength: Breeze) { @breeze = strength }
 
 // A move that's cut short throws grain everywhere, so a chore waits for those before it.
 pub fn ask_for(wanted: Chore) {
-  if not @waiting.join(wanted) { toasts.show("Three chores are already waiting.") }
+  if not @waiting.join(wanted) { notices.give(:too_many) }
   start_next_chore()
 }
 
@@ -83,7 +83,7 @@ fn start_next_chore() {
   while @playing is none and @drag is none {
     wanted = @waiting.next() else return
     move = plan(wanted, @world) else {
-      toasts.show(excuse(wanted))
+      notices.give(excuse(wanted))
       continue
     }
 
@@ -94,10 +94,9 @@ fn start_next_chore() {
 }
 
 // Only scooping and picking can have nothing to work on.
-fn excuse(wanted: Chore) -> Str {
-  if wanted == :scoop { return "There's nothing on the ground to scoop." }
-  if @in_tray.stones == 0 { return "There are no stones in the tray." }
-  "No stone is on top yet. Jiggle to bring them up."
+fn excuse(wanted: Chore) -> Notice {
+  if wanted == :scoop { return :bare_ground }
+  if @in_tray.stones == 0 { :no_stones } else { :buried_stones }
 }
 
 fn dragged_grip() -> Grip? {
