@@ -1,5 +1,7 @@
 import test_tabs { BrowserTab, css, wait }
-import ./visiting { floor, open_page }
+import ./picture/tools { scoop_reach }
+import ./rules/scoop { resting_place }
+import ./visiting { floor, on_screen, open_page, open_small_page, point }
 
 with test_tabs
 
@@ -29,4 +31,38 @@ test "on a phone that's on its side, no mark or label crosses the scoop or a pie
   tab.resize(844, 390)
   wait(200ms)
   expect tab.count(css("#fan i")) >= 2 and not is_anything_crossed(tab)
+}
+
+// Throws the heap up and takes the tray away, so that there's a mark for every kind.
+fn open_on_a_spill() -> BrowserTab {
+  tab = open_small_page()
+  point(tab, 400.0, 150.0)
+  tab.pointer_down()
+  point(tab, 400.0, 350.0)
+  wait(600ms)
+  point(tab, 1140.0, 75.0)
+  wait(4s)
+  tab.pointer_up()
+  expect tab.count(css("#fan li")) == 5
+  tab
+}
+
+// A piece veers by at most 85, and the largest stone is drawn out to 14 from its middle.
+const nearest_piece = -99.0
+
+test "in a window of any shape, the whole floor's marks lie in front of anywhere a piece can land" {
+  set_time_limit(240s)
+  tab = open_on_a_spill()
+  tab.double_click("Close up")
+  for width in [320, 390, 568, 667, 844, 1280, 1920] {
+    for height in [320, 390, 521, 800, 1080] {
+      tab.resize(width, height)
+      wait(100ms)
+      expect tab.attribute("Close up", "aria-pressed") == "false"
+      front = on_screen(tab, xy(0.0, min(nearest_piece, resting_place.y - scoop_reach.y))).y
+      top = tab.bounding_box(floor()).y + front
+      crossing = tab.bounding_boxes(css("#fan i, #fan span")).count(box => box.y < top)
+      expect (width, height, crossing) == (width, height, 0)
+    }
+  }
 }

@@ -26,7 +26,7 @@ test "after wild play, everything comes down, and what's counted as in the tray 
   for body in world.bodies {
     expect body.place
       == (if is_in_bowl(body.position, world.tray.position) { Place.tray } else { Place.ground })
-    expect 0.0 < body.position.x < 1400.0 and body.depth.abs() < 100.0
+    expect 0.0 < body.position.x < 1400.0 and body.depth.abs() <= 85.0
   }
 
   expect world.count(:tray).grain() + world.count(:ground).grain() == 400
