@@ -64,6 +64,7 @@ The gestures, the advice, the labels and the drawing are only tested, including 
 - Grit leaves through the weave and stones by hand, since the wind takes neither.
 - A smaller heap needs a stronger breeze, from 3 for a full tray to 8 for a handful. Below that, the coach says to turn it up.
 - The Scoop button takes the patch with the most grain. If none is spilled, it takes the thickest patch of anything.
+- When the whole floor is shown, the fan's marks and labels have a strip to themselves, in front of the resting scoop and of anywhere a piece can land.
 - A notice is never shown twice. If it's called for while it's showing, its five seconds start again. On an upright phone, notices go in the sky.
 - New tray replaces the whole floor, and asks first if there's work to lose.
 - The physics is for watching, and isn't a measurement. Gravity is gentle, pieces in the air don't collide, and the heap is one flat slice. A slice lacks most of a real heap's gaps, so small pieces are helped down past larger ones while it's shaken.

@@ -1,7 +1,6 @@
 ul {
   position: absolute;
   inset: auto 0 0;
-  height: 2.6rem;
   margin: 0;
   overflow: hidden;
   background: linear-gradient(transparent, var(--earth) 85%);

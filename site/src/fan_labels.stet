@@ -1,5 +1,5 @@
 // The marks along the front of the floor that show how the fan is graded.
-import ./picture/camera { Camera }
+import ./picture/camera { Camera, marks_pixels }
 import ./rules/fan { Band, spread_out }
 import ./rules/vector { xy }
 
@@ -19,7 +19,7 @@ pub view FanLabels(bands: List<Band>, camera: Camera) {
   live spots =
     spread_out(@middles, min(label_pixels, camera.size.x / F64(max(bands.size, 1))), camera.size.x)
 
-  <ul id="fan" aria-label="On the ground">
+  <ul id="fan" aria-label="On the ground" style.height="{marks_pixels}px">
     for index, band in @in_order key band.kind {
       <li class="kind-{band.kind.name}">
         <i

@@ -6,8 +6,14 @@ import ../rules/vector { Vector, xy }
 // drawn.
 pub data Camera { size: Vector, origin: Vector, scale: F64 }
 
+// The height of the strip along the bottom that holds the fan's marks and labels.
+pub const marks_pixels = 42.0
+
+// The marks don't shrink with the picture, so they get a strip to themselves. The foreground above
+// it has room for the resting scoop, and for a stone that has veered as near as anything can.
 pub fn whole_floor(size: Vector) -> Camera {
-  framing(size, floor_width / 2.0, xy(floor_width, 680.0), 120.0)
+  above_marks = size - xy(0.0, marks_pixels)
+  Camera { ..framing(above_marks, floor_width / 2.0, xy(floor_width, 660.0), 100.0), size }
 }
 
 // It's a little upwind of the tray, so that the mitt is in reach.
@@ -33,5 +39,5 @@ pub fn Camera.to_world(self, pixel: Vector) -> Vector {
 
 pub fn Camera.to_screen(self, point: Vector) -> Vector { @origin + xy(point.x, -point.y) * @scale }
 
-expect whole_floor(xy(700.0, 340.0)).to_screen(xy(1400.0, 560.0)) == xy(700.0, 0.0)
-expect whole_floor(xy(900.0, 340.0)).to_world(xy(100.0, 340.0)) == xy(0.0, -120.0)
+expect whole_floor(xy(700.0, 372.0)).to_screen(xy(1400.0, 560.0)) == xy(700.0, 0.0)
+expect whole_floor(xy(900.0, 372.0)).to_world(xy(100.0, 330.0)) == xy(0.0, -100.0)
