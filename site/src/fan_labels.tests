@@ -1,7 +1,7 @@
-import test_tabs { BrowserTab, css, wait }
+import test_tabs { BrowserTab, css, role, wait }
 import ./picture/tools { scoop_reach }
 import ./rules/scoop { resting_place }
-import ./visiting { floor, on_screen, open_page, open_small_page, point }
+import ./visiting { floor, on_screen, open_page, open_small_page, point, shown }
 
 with test_tabs
 
@@ -31,6 +31,20 @@ test "on a phone that's on its side, no mark or label crosses the scoop or a pie
   tab.resize(844, 390)
   wait(200ms)
   expect tab.count(css("#fan i")) >= 2 and not is_anything_crossed(tab)
+}
+
+test "on an upright phone, tapping the husks' arrow brings the fan into the picture" {
+  set_time_limit(240s)
+  tab = open_phone_on_a_fan()
+  label = css("#fan .kind-husk span")
+  fallen = "{170 - shown(tab, :husk)} husks"
+  expect tab.texts(label) == ["{fallen} →"]
+  tab.tap(role(:button, "{fallen} →"))
+  wait(200ms)
+  expect tab.attribute("Close up", "aria-pressed") == "false"
+  expect tab.texts(label) == [fallen] and tab.count(css("#fan button")) == 0
+  mark = tab.bounding_box(css("#fan .kind-husk i"))
+  expect 0.0 < mark.x < mark.x + mark.width < 390.0
 }
 
 // Throws the heap up and takes the tray away, so that there's a mark for every kind.
