@@ -80,3 +80,35 @@ test "in a window of any shape, the whole floor's marks lie in front of anywhere
     }
   }
 }
+
+test "every label with an arrow, and no other, is a button that turns Close up off" {
+  set_time_limit(240s)
+  tab = open_on_a_spill()
+  tab.click("Close up")
+  for (width, height) in [(320, 640), (390, 800), (600, 360)] {
+    tab.resize(width, height)
+    wait(200ms)
+    arrows =
+      tab.texts(css("#fan span")).filter(text => text.starts_with("←") or text.ends_with("→"))
+    expect arrows.size >= 3 and tab.texts(css("#fan button")) == arrows
+
+    // Each is large enough to tap, and wholly on the screen.
+    boxes = tab.bounding_boxes(css("#fan button"))
+    for box in boxes {
+      expect box.height >= 24.0 and box.x >= 0.0 and box.x + box.width <= F64(width)
+      expect tab.bounding_boxes(css("#fan span")).count(other => other.overlaps(box)) == 1
+    }
+
+    for index, arrow in arrows {
+      match index % 3 {
+        0 => tab.tap(arrow)
+        1 => tab.press_in(arrow, "enter")
+        else => tab.press_in(arrow, "space")
+      }
+
+      expect tab.attribute("Close up", "aria-pressed") == "false"
+      expect tab.count(css("#fan button")) == 0
+      tab.click("Close up")
+    }
+  }
+}
