@@ -10,7 +10,7 @@ A woven tray of threshed grain, an evening breeze, and 635 pieces that each move
 | Pick | Tap a stone that has a ring | P | It's flicked out |
 | Scoop | Drag along the ground, lift it over what you don't want, and let go | S | That part of the fan is poured back in |
 
-Each chore has a button too, and a line above the buttons says what to try next. A slider sets the breeze. **Count** shows where every piece is, and **Close up**, which is how a phone starts, zooms in on the tray. Nothing is saved, so a reload gives a new tray.
+Each chore has a button too, and a line above the buttons says what to try next. A slider sets the breeze. **Count** shows where every piece is, and **Close up**, which is how a phone starts, zooms in on the tray. There, a part of the fan that's out of the picture has a label with an arrow, and pressing that shows the whole floor.
 
 It's written in Stet, whose pages are experimental. It has been tried only in Chromium.
 

@@ -5,6 +5,7 @@ ul {
   overflow: hidden;
   background: linear-gradient(transparent, var(--earth) 85%);
   list-style: none;
+  outline: none;
   pointer-events: none;
 }
 
@@ -22,4 +23,29 @@ span {
   font-size: 13px;
   translate: -50%;
   white-space: nowrap;
+}
+
+/* It lies over any mark that runs under it, and takes two lines if the labels are crowded. */
+span:has(button) {
+  z-index: 1;
+}
+
+button {
+  display: block;
+  height: auto;
+  min-height: 30px;
+  padding: 2px;
+  border: 1px solid var(--kind);
+  border-radius: 15px;
+  color: inherit;
+  background: #33241c;
+  font: inherit;
+  line-height: 1.1;
+  outline-offset: -3px;
+  pointer-events: auto;
+  white-space: normal;
+}
+
+button:hover {
+  background: #463226;
 }

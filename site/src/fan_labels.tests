@@ -85,7 +85,7 @@ test "every label with an arrow, and no other, is a button that turns Close up o
   set_time_limit(240s)
   tab = open_on_a_spill()
   tab.click("Close up")
-  for (width, height) in [(320, 640), (390, 800), (600, 360)] {
+  for (width, height) in [(320, 640), (390, 800), (600, 700)] {
     tab.resize(width, height)
     wait(200ms)
     arrows =

@@ -101,6 +101,6 @@ pub view Stage() {
       on.pointerup={release(event.id)}
       on.pointercancel={release(event.id)}
     ></canvas>
-    <FanLabels bands={bands(session.world)} camera={@camera}/>
+    <FanLabels bands={bands(session.world)} camera={@camera} on.follow={viewpoint.step_back()}/>
   </div>
 }

@@ -15,6 +15,7 @@ pub live camera = if @is_close { close_up(@size, @focus_x) } else { whole_floor(
 
 pub fn resize(pixels: Vector) { @size = pixels }
 pub fn toggle() { @wants_close_up = not @is_close }
+pub fn step_back() { @wants_close_up = false }
 
 // The close-up only moves once the tray has been carried well away from its middle.
 pub fn keep_in_view(tray_x: F64) {
