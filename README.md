@@ -26,7 +26,7 @@ It's written in Stet, whose pages are experimental. It has been tried only in Ch
 
 ## The rules
 
-The proofs about the world are about `World.tick`, for every grip and breeze. That's the only way that the page changes a world, short of dealing a new tray, so a second way would need the same claims. They're proved of the source, and don't cover what's drawn, or a tick that panics.
+The proofs of how pieces behave are about `World.tick`, for every grip and breeze. That's the only way that the page changes a world, short of dealing a new tray, so a second way would need the same claims. They're proved of the source, and don't cover what's drawn, or a tick that panics.
 
 **Rubbing a coated kernel yields one kernel and one husk, and nothing else creates or destroys a piece.**
 - Proved: at any time, each coat that has gone is one more kernel and one more husk, and the numbers of grit and stones are as they began.
@@ -42,11 +42,12 @@ The proofs about the world are about `World.tick`, for every grip and breeze. Th
 
 **A lifted scoop never gains a piece, and drops none until it's let go.** It's down at any height where a press takes it up. Above that it follows the pointer, and once it's put down it gathers from there on.
 - Proved: in a tick with the scoop held above the floor, it holds the same pieces before and after. At any height, a piece leaves it only once it's no longer held.
-- Only tested: that the hand follows the pointer. Drawn paths check that it takes the ground that the pointer was down on, and no other. After a fast sweep, the hand takes a moment to catch up before it lifts.
+- Only tested: that the scoop follows the pointer, and pours into the tray from wherever it's let go. Generated drags check that it takes the ground that the pointer was down on, and no other. After a fast sweep, it takes a moment to catch up before it lifts.
 
 **Every press of a chore is played once, in order, or answered by a notice, unless a hand or a new tray has cancelled it.** Up to three chores wait behind the one that's playing, and their buttons say so. A further press is refused. A chore works on what's there when its turn comes, and if that's nothing, it says so and the next goes on. Taking hold of anything drops all that wait, and so does a new tray. A key that's held down counts as one press, and one that's pressed during a drag waits until that's over.
 - Proved: the queue gives chores back once each, in the order that they joined. It refuses one exactly when three are waiting, and is then unchanged.
-- Only tested: that the page puts each press in the queue, plays what comes out or gives the notice, and shows what's waiting.
+- Proved: a press that the queue refuses, and a chore that has nothing to work on, each call for a notice.
+- Only tested: that each press reaches the queue, that what comes out of it is played, what cancels it, and that the notices and the waiting chores are shown.
 
 **The purity shown is an exact count of the tray.**
 - Proved: each count is the number of pieces of that kind that are marked as in the tray. Purity is the bare kernels' share of those, rounded down to 0.1%. It's 100% exactly when the tray has kernels and nothing else.

@@ -47,6 +47,8 @@ pub fn set_breeze(strength: Breeze) { @breeze = strength }
 
 // A move that's cut short throws grain everywhere, so a chore waits for those before it.
 pub fn ask_for(wanted: Chore) {
+  claim after Queue.join(_, _) returned false { notices.give(:too_many) called }
+
   if not @waiting.join(wanted) { notices.give(:too_many) }
   start_next_chore()
 }
@@ -80,6 +82,8 @@ pub fn advance(seconds: F64) {
 
 // If the hands are free, they take up the first waiting chore that has something to work on.
 fn start_next_chore() {
+  claim after plan(_, _) returned none { notices.give called }
+
   while @playing is none and @drag is none {
     wanted = @waiting.next() else return
     move = plan(wanted, @world) else {

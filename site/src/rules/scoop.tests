@@ -22,6 +22,21 @@ test "sweeping the whole floor brings every piece back to the tray" {
   expect world.count(:tray).total() == 635
 }
 
+test "a lifted scoop goes where it's led, and pours all it has into the tray from anywhere" {
+  set_time_limit(120s)
+  var world = spilled(1)
+  for x in 0..=1400 by 20 { world.tick(:scoop(xy(F64(x), 0.0)), 5) }
+
+  // Just off the floor, inside the tray, right where it pours, and far off the screen.
+  spot = each(xy(20.0, 100.0), xy(1100.0, 150.0), xy(1170.0, 310.0), xy(-900.0, 2000.0))
+  hold(edit world, :scoop(spot), 1.0)
+  expect (world.scoop.position - spot).length() < 1.0
+  expect world.bodies.all(body => body.place != :scoop or (body.position - spot).length() < 50.0)
+  let_fall(edit world, breeze: 10)
+  hold(edit world, :nothing, 1.0)
+  expect world.count(:tray).total() == 635
+}
+
 test "the scoop takes just the strip that it's put on" {
   var world = spilled(1)
   in_strip = world.bodies.map(body => body.place == :ground and 358.0 <= body.position.x <= 442.0)

@@ -124,6 +124,11 @@ pub fn World.tick(edit self, grip: Grip, breeze: Breeze) {
     }
   }
 
+  // Nothing falls out of a scoop that's held, at any height.
+  claim every i, was in old @bodies {
+    if grip is :scoop(_) and was.place == :scoop { @bodies[i].place == :scoop }
+  }
+
   // A piece that changes place has been caught by the tray, has come down to the ground, or has
   // been scooped off it, unless it has taken to the air.
   claim every i, was in old @bodies {
