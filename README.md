@@ -19,10 +19,10 @@ It's written in Stet, whose pages are experimental. It has been tried only in Ch
     stet test           # the page's tests need Chromium
     stet release        # writes the site to site/dist
 
-## Open questions
+## Limits
 
-- Should a reload keep the tray, or at least warn? It now loses the work without a word.
-- Should the keyboard choose a strip of the fan, or carry the tray? Only a pointer can. The keys can still finish a tray, and gather the whole floor.
+- Nothing is saved. A reload gives a new tray with no warning, since a tray is a minute's work.
+- The keyboard has no keys for choosing a strip of the fan or carrying the tray. It can still finish a tray, and gather the whole floor.
 
 ## The rules
 
