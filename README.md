@@ -1,6 +1,14 @@
 # The Winnowing Tray
 
-A woven tray of threshed grain, an evening breeze, and 635 pieces that each move by themselves. Get the tray to 100% pure without losing a kernel. The tray is drawn cut in half, so you can watch stones work up through the heap.
+A woven tray, an evening breeze, and a harvest of threshed grain whose pieces each move by themselves. Get all 1,000 kernels into the sack, 100% pure. The tray is drawn cut in half, so you can watch stones work up through the heap.
+
+The harvest is three lots. The first starts in the tray, and the others wait in two baskets. A thin kernel counts as any other, but has a quarter of the weight, so a strong breeze carries it over the rim.
+
+| Lot | Kernels | Coated | Husks | Grit | Stones |
+|-|-|-|-|-|-|
+| Good wheat | 360 | 40 | 170 | 60 | 5 |
+| Sweepings | 180 | 120 | 100 | 150 | 10 |
+| Thin grain | 300 | 0 | 200 | 20 | 0 |
 
 | Chore | By hand | Key | What happens |
 |-|-|-|-|
@@ -9,6 +17,8 @@ A woven tray of threshed grain, an evening breeze, and 635 pieces that each move
 | Rub | Take the mitt from the pole, and scrub the heap | R | Coated kernels come apart |
 | Pick | Tap a stone that has a ring | P | It's flicked out |
 | Scoop | Drag along the ground, lift it over what you don't want, and let go | S | That part of the fan is poured back in |
+| Fill | Tap a basket | F | The next lot is poured in, if the tray has at most 100 pieces |
+| Bag | Tap the sack | B | The whole tray goes into the sack for good, if it's at least 95% pure |
 
 Each chore has a button too, and a line above the buttons says what to try next. A slider sets the breeze. **Count** shows where every piece is, and **Close up**, which is how a phone starts, zooms in on the tray. There, a part of the fan that's out of the picture has a label with an arrow, and pressing that shows the whole floor.
 
@@ -21,12 +31,12 @@ It's written in Stet, whose pages are experimental. It has been tried only in Ch
 
 ## Limits
 
-- Nothing is saved. A reload gives a new tray with no warning, since a tray is a minute's work.
-- The keyboard has no keys for choosing a strip of the fan or carrying the tray. It can still finish a tray, and gather the whole floor.
+- Nothing is saved. A reload gives a new harvest with no warning.
+- The keyboard has no keys for choosing a strip of the fan or carrying the tray. It can still finish a harvest, and gather the whole floor.
 
 ## The rules
 
-The proofs of how pieces behave are about `World.tick`, for every grip and breeze. That's the only way that the page changes a world, short of dealing a new tray, so a second way would need the same claims. They're proved of the source, and don't cover what's drawn, or a tick that panics.
+The proofs of how pieces behave are about `World.tick`, for every grip and breeze. That's the only way that the page changes a world, short of dealing a new harvest, so a second way would need the same claims. They're proved of the source, and don't cover what's drawn, or a tick that panics.
 
 **Rubbing a coated kernel yields one kernel and one husk, and nothing else creates or destroys a piece.**
 - Proved: at any time, each coat that has gone is one more kernel and one more husk, and the numbers of grit and stones are as they began.
@@ -37,14 +47,14 @@ The proofs of how pieces behave are about `World.tick`, for every grip and breez
 - Proved: under the same breeze and the same moves of the tray, a piece in the air flies the same whatever its kind, and whatever other pieces there are.
 - Proved: giving the pieces other kinds changes nothing about how any of them moves, in the tray and the scoop too. The exceptions are which are coated while the mitt is held, and which are stones while one is picked.
 - Proved: a piece lands only at ground level, and lies just as it landed until the scoop is down on its strip, which then takes it.
-- The compiler checks that a tick asks for no random numbers. Chance only mixes a new tray.
+- The compiler checks that a tick asks for no random numbers. Chance only mixes a new harvest.
 - Only tested: the law of flight itself. Lighter, larger and harder-thrown pieces drift further, a stronger breeze carries them further, and the fan is graded. It's also only tested that jiggling sorts by size whatever the weights, and that everything comes down on the floor and can be poured back.
 
 **A lifted scoop never gains a piece, and drops none until it's let go.** It's down at any height where a press takes it up. Above that it follows the pointer, and once it's put down it gathers from there on.
 - Proved: in a tick with the scoop held above the floor, it holds the same pieces before and after. At any height, a piece leaves it only once it's no longer held.
 - Only tested: that the scoop follows the pointer, and pours into the tray from wherever it's let go. Generated drags check that it takes the ground that the pointer was down on, and no other. After a fast sweep, it takes a moment to catch up before it lifts.
 
-**Every press of a chore is played once, in order, or answered by a notice, unless a hand or a new tray has cancelled it.** Up to three chores wait behind the one that's playing, and their buttons say so. A further press is refused. A chore works on what's there when its turn comes, and if that's nothing, it says so and the next goes on. Taking hold of anything drops all that wait, and so does a new tray. A key that's held down counts as one press, and one that's pressed during a drag waits until that's over.
+**Every press of a chore is played once, in order, or answered by a notice, unless a hand or a new harvest has cancelled it.** Up to three chores wait behind the one that's playing, and their buttons say so. A further press is refused. A chore works on what's there when its turn comes, and if that's nothing, it says so and the next goes on. Taking hold of anything drops all that wait, and so does a new harvest. A key that's held down counts as one press, and one that's pressed during a drag waits until that's over.
 - Proved: the queue gives chores back once each, in the order that they joined. It refuses one exactly when three are waiting, and is then unchanged.
 - Proved: a press that the queue refuses, and a chore that has nothing to work on, each call for a notice.
 - Only tested: that each press reaches the queue, that what comes out of it is played, what cancels it, and that the notices and the waiting chores are shown.
@@ -55,6 +65,12 @@ The proofs of how pieces behave are about `World.tick`, for every grip and breez
 - Proved: a piece loses the mark only when it has gone over the rim or out of the top, is small enough for the weave, or is the stone that's picked.
 - Only tested: that the code's idea of "catches" and "gone" fits the tray's shape. onlooker.tests follows every piece by its position, and checks its mark after every tick of tosses, jiggles, picks, rubs, pours and wild play. It also checks that below the rim, a piece that isn't counted is drawn behind the tray, unless it's a stone that's being flicked out.
 - Only tested: that the page prints these figures, which are read back at every frame of a toss, a jiggle and a pour.
+
+**The sack gains exactly what the tray held, and only at 95% or better.** Nothing else enters or leaves it, and its figures are an exact count.
+
+**Every piece is in exactly one place, even during a pour.** When its turn comes, Fill or Bag waits until nothing is in the air or the scoop, and only then judges the tray. Until then, a hand cancels it. A pour spills nothing and ends within four seconds, and nothing can be taken hold of meanwhile.
+
+**The verdict shows while all is at rest, the baskets and the tray are empty, and the sack isn't.** It's "Not a kernel lost" for all 1,000 at 100%, which is where following the coach leads.
 
 The gestures, the advice, the labels and the drawing are only tested, including one whole game through the page. The sound's switch and the heap's loudness are tested, but nobody has listened to it. No rule is left to a check at run time, though some indexes and sums are.
 
@@ -67,7 +83,7 @@ The gestures, the advice, the labels and the drawing are only tested, including 
 - The Scoop button takes the patch with the most grain. If none is spilled, it takes the thickest patch of anything.
 - When the whole floor is shown, the fan's marks and labels have a strip to themselves, in front of the resting scoop and of anywhere a piece can land.
 - A notice is never shown twice. If it's called for while it's showing, its five seconds start again. On an upright phone, notices go in the sky.
-- New tray replaces the whole floor, and asks first if there's work to lose.
+- New harvest resets everything, even during a pour. Once work has begun it asks first, unless "Not a kernel lost" is showing.
 - The physics is for watching, and isn't a measurement. Gravity is gentle, pieces in the air don't collide, and the heap is one flat slice. A slice lacks most of a real heap's gaps, so small pieces are helped down past larger ones while it's shaken.
 
 ## The code
