@@ -5,15 +5,17 @@ import widgets/dialog
 import ./rules/stock { Kind }
 import ./rules/world { World }
 
-data Row { name: Text, tray: Int, moving: Int, ground: Int, total: Int, dealt: Int }
+data Row { name: Text, tray: Int, moving: Int, ground: Int, baskets: Int, total: Int, dealt: Int }
 Row is fields.Fields
 
 fn row_for(kind: Kind, world: World) -> Row {
   tray = world.count(:tray).count(kind)
   moving = world.count(:air).count(kind) + world.count(:scoop).count(kind)
   ground = world.count(:ground).count(kind)
+  baskets = world.count(:first_basket).count(kind) + world.count(:second_basket).count(kind)
+  total = tray + moving + ground + baskets
   dealt = world.stock.dealt.count(other => other == kind)
-  Row { name: kind.plural, tray, moving, ground, total: tray + moving + ground, dealt }
+  Row { name: kind.plural, tray, moving, ground, baskets, total, dealt }
 }
 
 pub view Ledger(world: World, on.close) {
@@ -22,6 +24,7 @@ pub view Ledger(world: World, on.close) {
     column("tray", "Tray", sortable: false, numeric: true),
     column("moving", "Air or scoop", sortable: false, numeric: true),
     column("ground", "Ground", sortable: false, numeric: true),
+    column("baskets", "Baskets", sortable: false, numeric: true),
     column("total", "In all", sortable: false, numeric: true),
     column("dealt", "At the start", sortable: false, numeric: true),
   ]

@@ -1,5 +1,5 @@
-// The physical side of a piece. A Body doesn't say what kind of piece it is, so the code that moves
-// bodies can only go by their weight, size and motion.
+// The physical side of a piece. A Body doesn't say what kind of piece it is, or which lot it came
+// with, so the code that moves bodies can only go by their weight, size and motion.
 import ./vector { Vector }
 
 // Lengths are in units of about a millimeter. Gravity is far gentler than the real thing, so that
@@ -7,7 +7,7 @@ import ./vector { Vector }
 pub const gravity = 820.0
 pub const tick_seconds = 1.0 / 240.0
 
-pub type Place = tray | air | ground | scoop
+pub type Place = tray | air | ground | scoop | first_basket | second_basket
 
 pub data Body {
   milligrams: Int,

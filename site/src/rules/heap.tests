@@ -23,7 +23,7 @@ fn mean_height(bodies: [Body], smallest: F64, largest: F64) -> F64 {
 
 test "a heap that's left alone comes to rest, with nothing lost and its stones still buried" {
   var rng = random.new(each(1, 2))
-  kinds = harvest.mixed_kinds(edit rng)
+  kinds = harvest.mixed_kinds(:good_wheat, edit rng)
   var bodies = harvest.fill_tray(kinds, edit rng)
   shake(edit bodies, 0.0)
   expect count_in(:tray, kinds, bodies)
@@ -34,7 +34,7 @@ test "a heap that's left alone comes to rest, with nothing lost and its stones s
 
 test "jiggling lifts the stones, and sifts grit through the weave" {
   var rng = random.new(each(1, 2))
-  kinds = harvest.mixed_kinds(edit rng)
+  kinds = harvest.mixed_kinds(:good_wheat, edit rng)
   var bodies = harvest.fill_tray(kinds, edit rng)
   shake(edit bodies, 18.0)
   expect mean_height(bodies, 6.0, 20.0) > mean_height(bodies, 2.0, 6.0) + 15.0

@@ -41,7 +41,8 @@ fn Onlooker.tick(edit self, grip: Grip, breeze: Breeze = 5) {
     was_passing = @passing[index]
     @passing[index] = at.y < rim.y and body.place is :air | :ground
     @check_drawing(index, at, grip)
-    if body.place == :scoop or (last_at.y - rim.y).abs() < too_close_to_call { continue }
+    if body.place is :scoop | :first_basket | :second_basket { continue }
+    if (last_at.y - rim.y).abs() < too_close_to_call { continue }
 
     if at.y >= rim.y {
       // Over the mouth, only a piece that's rising can be unmarked.

@@ -11,12 +11,13 @@ const flick_seconds = 1.35
 
 // Fingers can brush a few pieces aside, but can't dig.
 pub fn is_uncovered(stone: Body, bodies: [Body]) -> Bool {
+  if stone.place != :tray { return false }
   on_top = bodies.count(other => {
     offset = other.position - stone.position
     other.place == :tray and offset.y > 0.0 and offset.x.abs() < stone.radius
   })
 
-  stone.place == :tray and on_top <= 4
+  on_top <= 4
 }
 
 // It goes upwind, clear of the fan, unless the tray is too near that end of the floor.

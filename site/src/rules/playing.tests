@@ -2,6 +2,7 @@
 import random { Rng }
 import ./air { Breeze }
 import ./body { Place, tick_seconds }
+import ./harvest { Lot }
 import ./moves { Move }
 import ./stock { Kind }
 import ./tray { home }
@@ -9,11 +10,11 @@ import ./vector { xy }
 import ./world { Grip, World }
 
 // A world whose tray has just these pieces, well mixed.
-pub fn tray_of(seed: Int, amounts: [(Kind, Size)]) -> World {
+pub fn tray_of(seed: Int, amounts: [(Kind, Size)], waiting: [Lot] = []) -> World {
   var rng = random.new(seed)
   var kinds = amounts.flat_map(((kind, count)) => List.filled(count, kind))
   rng.shuffle(edit kinds)
-  World.dealing(kinds, edit rng)
+  World.dealing(kinds, waiting, edit rng)
 }
 
 pub fn hold(edit world: World, grip: Grip, seconds: F64, breeze: Breeze = 5) {

@@ -3,7 +3,7 @@ import random { Rng }
 import ./air { Air, Breeze, wind_speed }
 import ./body { Body, Place, same_build, tick_seconds }
 import ./flight { fly }
-import ./harvest
+import ./harvest { Lot }
 import ./heap { Heap }
 import ./mitt {
   Mitt, has_lost_coat, husk_of, is_fresh_husk, is_kernel_of, is_worn_through, peg, split,
@@ -43,14 +43,20 @@ pub type World {
 
 pub fn World.new(seed: Int) -> World {
   var rng = random.new(seed)
-  kinds = harvest.mixed_kinds(edit rng)
-  World.dealing(kinds, edit rng)
+  kinds = harvest.mixed_kinds(:good_wheat, edit rng)
+  World.dealing(kinds, [:sweepings, :thin_grain], edit rng)
 }
 
-// A bare floor, and a tray in which these pieces have come to rest.
-pub fn World.dealing(kinds: [Kind], edit rng: Rng) -> World {
+// A bare floor, a tray in which these pieces have come to rest, and these lots in their baskets.
+pub fn World.dealing(take kinds: List<Kind>, waiting: [Lot], edit rng: Rng) -> World {
   var bodies = harvest.fill_tray(kinds, edit rng), heap = Heap()
   for _ in 0..settling_ticks { heap.tick(edit bodies, Tray {}) }
+
+  for lot in waiting {
+    more = harvest.mixed_kinds(lot, edit rng)
+    bodies.append(harvest.fill_basket(lot, more, edit rng))
+    kinds.append(more)
+  }
 
   World { stock: Stock(kinds), bodies, heap }
 }
@@ -137,6 +143,7 @@ pub fn World.tick(edit self, grip: Grip, breeze: Breeze) {
       :ground => @bodies[i].position.y == 0.0
       :scoop => was.place == :ground
       :air => was.place == :tray or (was.place == :scoop and grip is not :scoop(_))
+      :first_basket | :second_basket => false
     }
   }
 

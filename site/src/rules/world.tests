@@ -17,13 +17,15 @@ test "after wild play, everything comes down, and what's counted as in the tray 
   seed = each(0..6)
   var world = World(seed), rng = random.new(seed)
   weight = world.bodies.sum(body => body.milligrams)
+  waiting = world.bodies[635..].map(body => body)
   for _ in 0..30 {
     grip = wild_grip(edit rng)
     hold(edit world, grip, 0.4 * rng.float(), breeze: 10)
   }
 
   hold(edit world, :nothing, 12.0)
-  for body in world.bodies {
+  expect world.bodies[635..1715] == waiting
+  for body in world.bodies[..635] + world.bodies[1715..] {
     expect body.place
       == (if is_in_bowl(body.position, world.tray.position) { Place.tray } else { Place.ground })
     expect 0.0 < body.position.x < 1400.0 and body.depth.abs() <= 85.0
