@@ -9,13 +9,14 @@ import ./mitt {
   Mitt, has_lost_coat, husk_of, is_fresh_husk, is_kernel_of, is_worn_through, peg, split,
 }
 import ./picking { flicked, is_uncovered }
+import ./pour { Pour, Vessel }
 import ./scoop { Scoop, lies_in_strip }
 import ./stock { Kind, Stock, is_freed }
 import ./tally { Tally, count_in }
 import ./tray { Tray }
 import ./vector { Vector }
 
-part fairness, rubbing
+part fairness, pouring, rubbing
 
 // What the hands are holding, and where they want it. The pointer and the buttons both work through
 // this.
@@ -34,6 +35,7 @@ pub type World {
   pub readonly scoop: Scoop = Scoop {},
   // The stone that the fingers are after.
   pub readonly fingers: Int? = none,
+  pub readonly pour: Pour? = none,
   pub readonly air: Air = Air {},
   pub readonly seconds: F64 = 0.0,
   // How far the wind has traveled.
@@ -73,6 +75,7 @@ pub fn World.count(self, place: Place) -> Tally {
 }
 
 pub fn World.tick(edit self, grip: Grip, breeze: Breeze) {
+  proved require @allows(grip)
   claim if grip is not :mitt(_) { identical(@stock, old @stock) }
   claim @stock.dealt == old @stock.dealt
   claim never uses Random
@@ -142,7 +145,9 @@ pub fn World.tick(edit self, grip: Grip, breeze: Breeze) {
       :tray => @tray.catches(@bodies[i])
       :ground => @bodies[i].position.y == 0.0
       :scoop => was.place == :ground
-      :air => was.place == :tray or (was.place == :scoop and grip is not :scoop(_))
+      :air => was.place == :tray
+        or (was.place == :scoop and grip is not :scoop(_))
+        or (old @pour)?.vessel.place == was.place
       :first_basket | :second_basket => false
     }
   }
@@ -178,8 +183,12 @@ pub fn World.tick(edit self, grip: Grip, breeze: Breeze) {
   // In this order, a piece that leaves the tray or comes into it still takes just one step.
   fly_all(edit @bodies, @air)
   @heap.tick(edit @bodies, @tray)
+  @go_on_pouring()
   catch_all(edit @bodies, @tray)
 }
+
+// Nothing can be held during a pour.
+pub spec fn World.allows(self, grip: Grip) -> Bool { grip == :nothing or not @is_pouring() }
 
 spec fn weight_of(bodies: [Body]) -> Int { bodies.sum(body => body.milligrams) }
 

@@ -1,0 +1,48 @@
+// When a pour may begin. Beginning one moves no piece, which is left to the ticks that follow.
+part of world
+
+pub type Refusal = no_basket | no_room
+
+const most_before_filling = 100
+
+pub fn World.is_pouring(self) -> Bool { @pour is not none }
+
+// Whether nothing is on its way anywhere, so that the tray can be judged.
+pub fn World.has_come_down(self) -> Bool {
+  not @is_pouring() and not @bodies.any(body => body.place is :air | :scoop)
+}
+
+pub fn World.next_basket(self) -> Vessel? {
+  if @count(:first_basket).total() > 0 { return :first_basket }
+  if @count(:second_basket).total() > 0 { :second_basket } else { none }
+}
+
+// The last lot that began to go into the tray.
+pub fn World.latest_lot(self) -> Lot {
+  match (@pour?.vessel, @next_basket()) {
+    (some(:first_basket), _) => :sweepings
+    (some(:second_basket), _) | (_, none) => :thin_grain
+    (_, some(:first_basket)) => :good_wheat
+    else => :sweepings
+  }
+}
+
+pub fn World.begin_filling(edit self) {
+  proved require @has_come_down()
+  claim identical(self, World { ..old self, pour: @pour })
+  claim succeeds == @is_pouring()
+  claim succeeds
+    == ((any body in @bodies { body.place is :first_basket | :second_basket })
+      and @count(:tray).total() <= 100)
+
+  basket = @next_basket() else fail Refusal.no_basket
+  if @count(:tray).total() > most_before_filling { fail Refusal.no_room }
+  @pour = Pour { vessel: basket }
+}
+
+fn World.go_on_pouring(edit self) {
+  var pour = @pour else return
+  pour.seconds += tick_seconds
+  @pour = if pour.is_over(@bodies) { none } else { pour }
+  pour.empty_basket(@tray, edit @bodies)
+}
