@@ -2,20 +2,32 @@
 import fields
 import extra/data_table { column }
 import widgets/dialog
+import ./rules/body { Place }
 import ./rules/stock { Kind }
 import ./rules/world { World }
 
-data Row { name: Text, tray: Int, moving: Int, ground: Int, baskets: Int, total: Int, dealt: Int }
+data Row {
+  name: Text,
+  tray: Int,
+  moving: Int,
+  ground: Int,
+  baskets: Int,
+  sack: Int,
+  total: Int,
+  dealt: Int,
+}
+
 Row is fields.Fields
 
 fn row_for(kind: Kind, world: World) -> Row {
   tray = world.count(:tray).count(kind)
-  moving = world.count(:air).count(kind) + world.count(:scoop).count(kind)
+  moving = [Place.air, :scoop, :stream].sum(place => world.count(place).count(kind))
   ground = world.count(:ground).count(kind)
-  baskets = world.count(:first_basket).count(kind) + world.count(:second_basket).count(kind)
-  total = tray + moving + ground + baskets
+  baskets = [Place.first_basket, :second_basket].sum(place => world.count(place).count(kind))
+  sack = world.count(:sack).count(kind)
+  total = tray + moving + ground + baskets + sack
   dealt = world.stock.dealt.count(other => other == kind)
-  Row { name: kind.plural, tray, moving, ground, baskets, total, dealt }
+  Row { name: kind.plural, tray, moving, ground, baskets, sack, total, dealt }
 }
 
 pub view Ledger(world: World, on.close) {
@@ -25,6 +37,7 @@ pub view Ledger(world: World, on.close) {
     column("moving", "Air or scoop", sortable: false, numeric: true),
     column("ground", "Ground", sortable: false, numeric: true),
     column("baskets", "Baskets", sortable: false, numeric: true),
+    column("sack", "Sack", sortable: false, numeric: true),
     column("total", "In all", sortable: false, numeric: true),
     column("dealt", "At the start", sortable: false, numeric: true),
   ]

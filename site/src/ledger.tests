@@ -16,11 +16,11 @@ test "the count accounts for every piece after a rub, even in the middle of a to
   tab.click("Count")
   expect tab.has_text(css("#rubbed"), "rubbed off {40 - coated} coats")
   expect tab.texts(css("tbody tr")) == [
-    "Kernels 0 {kernels} 0 480 {kernels + 480} 840",
-    "Coated kernels 0 {coated} 0 120 {coated + 120} 160",
-    "Husks 0 {husks} 0 300 {husks + 300} 470",
-    "Grit 0 60 0 170 230 230",
-    "Stones 0 5 0 10 15 15",
+    "Kernels 0 {kernels} 0 480 0 {kernels + 480} 840",
+    "Coated kernels 0 {coated} 0 120 0 {coated + 120} 160",
+    "Husks 0 {husks} 0 300 0 {husks + 300} 470",
+    "Grit 0 60 0 170 0 230 230",
+    "Stones 0 5 0 10 0 15 15",
   ]
 }
 
@@ -40,7 +40,7 @@ test "the fan's marks count what has left the tray, with grit under it and husks
   grit_mark = tab.bounding_box(css("#fan .kind-grit i"))
   expect grit_mark.x + grit_mark.width < far_rim < tab.bounding_box(css("#fan .kind-husk i")).x
   tab.click("Count")
-  expect tab.texts(css("tbody tr"))[2] == "Husks {170 - husks} 0 {husks} 300 470 470"
+  expect tab.texts(css("tbody tr"))[2] == "Husks {170 - husks} 0 {husks} 300 0 470 470"
 
   // The grit is the thickest patch, so the scoop takes that. It's still counted there.
   tab.click("Close")

@@ -7,7 +7,8 @@ import ./vector { Vector }
 pub const gravity = 820.0
 pub const tick_seconds = 1.0 / 240.0
 
-pub type Place = tray | air | ground | scoop | first_basket | second_basket
+// The stream runs from the tray's rim to the sack.
+pub type Place = tray | air | ground | scoop | first_basket | second_basket | stream | sack
 
 pub data Body {
   milligrams: Int,

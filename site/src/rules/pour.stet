@@ -1,12 +1,14 @@
-// How a basket is poured into the tray. It comes to the tray, wherever that has been carried.
-import ./body { Body, Place, same_build }
-import ./tray { Tray, headroom, rim }
+// How a basket is poured into the tray, and the tray into the sack. Each comes to the tray,
+// wherever that has been carried.
+import ./body { Body, Place, gravity, same_build, tick_seconds }
+import ./tray { Tray, headroom, home, rim, weave_height }
 import ./vector { Vector, heading, xy }
 
 // `stand` is where its mouth is when it isn't in use, which is upwind of the fan.
 pub table Vessel | place: Place | stand: Vector {
   first_basket | :first_basket | xy(248.0, 88.0)
   second_basket | :second_basket | xy(166.0, 88.0)
+  sack | :sack | xy(78.0, 108.0)
 }
 
 pub const mouth_half_width = 36.0
@@ -24,7 +26,9 @@ fn Pour.nearness(self) -> F64 {
 }
 
 pub fn Pour.is_over(self, bodies: [Body]) -> Bool {
-  @seconds >= pour_seconds and not bodies.any(body => body.place == @vessel.place)
+  @seconds >= pour_seconds and not bodies.any(body => {
+    if @vessel == :sack { body.place is :tray | :stream } else { body.place == @vessel.place }
+  })
 }
 
 // A vessel stands at the back of the floor, and so looks larger when it's brought forward.
@@ -35,9 +39,13 @@ pub fn Vessel.pose(self, pour: Pour?, tray: Tray) -> Pose {
   standing = Pose { mouth: @stand }
   current = pour else return standing
   if current.vessel != self { return standing }
+  standing + (current.working_pose(tray) - standing) * current.nearness()
+}
+
+fn Pour.working_pose(self, tray: Tray) -> Pose {
+  if @vessel == :sack { return Pose { mouth: sack_mouth(tray), size: 1.25 } }
   (angle, size) = (-1.4, 1.6)
-  mouth = current.lip(tray) - heading(angle) * (mouth_half_width * size)
-  standing + (Pose { mouth, angle, size } - standing) * current.nearness()
+  Pose { mouth: @lip(tray) - heading(angle) * (mouth_half_width * size), angle, size }
 }
 
 // The basket sways to spread its load. Its lip is in the tray's mouth, where no wind can reach.
@@ -68,4 +76,48 @@ fn tip_out(edit body: Body, lip: Vector, tray: Tray) {
   body.position = lip + xy(14.0 * (body.angle * 11.0).sin(), 4.0 * (body.angle * 17.0).sin())
   body.velocity = tray.velocity + xy(30.0 + 50.0 * body.angle.sin(), -140.0)
   body.place = :air
+}
+
+// It's under the upwind rim of a tray that's tipped.
+fn sack_mouth(tray: Tray) -> Vector { xy(tray.position.x - 210.0, 62.0) }
+
+// Raises the tray and tips it over the sack. Its heap goes with it, and slides toward the rim.
+pub fn Pour.empty_tray(self, edit tray: Tray, edit bodies: [Body]) {
+  claim every i, was in old bodies { same_build(bodies[i], was) }
+  claim every i, was in old bodies {
+    match was.place {
+      :tray => bodies[i].place == (if tray.has_lost(bodies[i]) { Place.stream } else { Place.tray })
+      :stream => bodies[i].place is :stream | :sack
+      else => identical(bodies[i], was)
+    }
+  }
+
+  before = copy tray
+  tray.move_toward(xy(tray.position.x, home.y + 150.0 * @nearness()), lean: 0.9 * @nearness())
+  speed = 900.0 * (@seconds - 0.4).clamp(0.0, 0.4)
+  for edit body in bodies {
+    if body.place == :stream {
+      run_down(edit body, sack_mouth(tray))
+    } else if body.place == :tray {
+      body.position = tray.point_at(slid(before.locate(body.position), speed * tick_seconds))
+      body.velocity = xy(0.0, -0.5 * speed)
+      if tray.has_lost(body) { body.place = :stream }
+    }
+  }
+}
+
+// A spot in the heap, once it has slid this far along the weave. The heap thins as it goes.
+fn slid(spot: Vector, distance: F64) -> Vector {
+  slope = weave_height(spot.x) - weave_height(spot.x - 1.0)
+  x = spot.x - distance / xy(1.0, slope).length()
+  height = max(spot.y - weave_height(spot.x), 2.0)
+  xy(x, weave_height(x) + height * (1.0 - 0.002 * distance))
+}
+
+// The stream is out of the wind, and draws in toward the sack's mouth.
+fn run_down(edit body: Body, mouth: Vector) {
+  aim = mouth.x + 20.0 * (body.angle * 11.0).sin()
+  body.velocity = xy(9.0 * (aim - body.position.x), body.velocity.y - gravity * tick_seconds)
+  body.position += body.velocity * tick_seconds
+  if body.position.y <= mouth.y { body.place = :sack }
 }

@@ -1,11 +1,16 @@
 // When a pour may begin. Beginning one moves no piece, which is left to the ticks that follow.
 part of world
 
-pub type Refusal = no_basket | no_room
+pub type Refusal = no_basket | no_room | nothing_to_bag | too_dirty
 
 const most_before_filling = 100
 
+// In thousandths.
+const least_purity = 950
+
 pub fn World.is_pouring(self) -> Bool { @pour is not none }
+
+pub fn World.is_bagging(self) -> Bool { @pour?.vessel == :sack }
 
 // Whether nothing is on its way anywhere, so that the tray can be judged.
 pub fn World.has_come_down(self) -> Bool {
@@ -30,7 +35,7 @@ pub fn World.latest_lot(self) -> Lot {
 pub fn World.begin_filling(edit self) {
   proved require @has_come_down()
   claim identical(self, World { ..old self, pour: @pour })
-  claim succeeds == @is_pouring()
+  claim succeeds == @is_pouring() and not @is_bagging()
   claim succeeds
     == ((any body in @bodies { body.place is :first_basket | :second_basket })
       and @count(:tray).total() <= 100)
@@ -40,9 +45,27 @@ pub fn World.begin_filling(edit self) {
   @pour = Pour { vessel: basket }
 }
 
+pub fn World.begin_bagging(edit self) {
+  proved require @has_come_down()
+  spec tray = old @count(:tray)
+  claim identical(self, World { ..old self, pour: @pour })
+  claim if succeeds { @is_bagging() } else { not @is_pouring() }
+  claim succeeds == (tray.total() > 0 and 100 * tray.kernels >= 95 * tray.total())
+
+  purity = @count(:tray).purity() else fail Refusal.nothing_to_bag
+  if purity < least_purity { fail Refusal.too_dirty }
+  @pour = Pour { vessel: :sack }
+}
+
 fn World.go_on_pouring(edit self) {
   var pour = @pour else return
   pour.seconds += tick_seconds
+  if pour.vessel == :sack {
+    pour.empty_tray(edit @tray, edit @bodies)
+    @heap = Heap()
+  } else {
+    pour.empty_basket(@tray, edit @bodies)
+  }
+
   @pour = if pour.is_over(@bodies) { none } else { pour }
-  pour.empty_basket(@tray, edit @bodies)
 }

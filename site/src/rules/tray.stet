@@ -51,7 +51,8 @@ pub fn with_room(x: F64, room: F64) -> F64 {
   x.clamp(margin, floor_width - margin)
 }
 
-pub fn Tray.move_toward(edit self, goal: Vector) {
+// `lean` is how far the hands tip it, with the upwind rim down.
+pub fn Tray.move_toward(edit self, goal: Vector, lean: F64 = 0.0) {
   pull = (within_reach(goal) - @position) * (quickness * quickness) - @velocity * (2.0 * quickness)
   wanted = @velocity + xy(pull.x, min(pull.y, strongest_lift)) * tick_seconds
   @velocity =
@@ -61,7 +62,7 @@ pub fn Tray.move_toward(edit self, goal: Vector) {
   if @is_moving() { @position += @velocity * tick_seconds } else { @velocity = Vector {} }
 
   // The wrists give a little, so the leading edge dips.
-  @tilt_speed = (-0.0002 * @velocity.x - @tilt) * 12.0
+  @tilt_speed = (lean - 0.0002 * @velocity.x - @tilt) * 12.0
   @tilt += @tilt_speed * tick_seconds
   @across = heading(@tilt)
 }
@@ -77,6 +78,11 @@ pub fn Tray.resting_goal(self) -> Vector {
 pub fn Tray.locate(self, point: Vector) -> Vector {
   offset = point - @position
   xy(offset.dot(@across), offset.dot(@across.quarter_turn()))
+}
+
+// The point that `locate` would find at this spot.
+pub fn Tray.point_at(self, spot: Vector) -> Vector {
+  @position + @across * spot.x + @across.quarter_turn() * spot.y
 }
 
 pub fn Tray.velocity_at(self, point: Vector) -> Vector {

@@ -148,6 +148,8 @@ pub fn World.tick(edit self, grip: Grip, breeze: Breeze) {
       :air => was.place == :tray
         or (was.place == :scoop and grip is not :scoop(_))
         or (old @pour)?.vessel.place == was.place
+      :stream => was.place == :tray and old @is_bagging()
+      :sack => was.place == :stream
       :first_basket | :second_basket => false
     }
   }
@@ -182,7 +184,7 @@ pub fn World.tick(edit self, grip: Grip, breeze: Breeze) {
 
   // In this order, a piece that leaves the tray or comes into it still takes just one step.
   fly_all(edit @bodies, @air)
-  @heap.tick(edit @bodies, @tray)
+  if not @is_bagging() { @heap.tick(edit @bodies, @tray) }
   @go_on_pouring()
   catch_all(edit @bodies, @tray)
 }
@@ -195,7 +197,10 @@ spec fn weight_of(bodies: [Body]) -> Int { bodies.sum(body => body.milligrams) }
 fn World.move_surroundings(edit self, grip: Grip, breeze: Breeze) {
   @seconds += tick_seconds
   @blown += @air.wind * tick_seconds
-  @tray.move_toward(if grip is :tray(goal) { goal } else { @tray.resting_goal() })
+  if not @is_bagging() {
+    @tray.move_toward(if grip is :tray(goal) { goal } else { @tray.resting_goal() })
+  }
+
   @air = Air {
     wind: wind_speed(breeze, @seconds),
     draft: max(@air.draft * 0.985, @tray.velocity.y * 0.7),
