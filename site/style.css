@@ -26,7 +26,7 @@ main {
 
 .scene > header {
   position: absolute;
-  inset: 1.1rem 17rem auto 1.5rem;
+  inset: 1.1rem 18rem auto 1.5rem;
   display: flex;
   flex-wrap: wrap;
   align-items: center;

@@ -25,7 +25,7 @@ view Page() {
         <h1>"The Winnowing Tray"</h1>
         <Toolbar on.count={@is_counting = true} on.about={@is_reading = true}/>
       </header>
-      <Purity tally={session.in_tray}/>
+      <Purity lot={session.world.latest_lot()} tally={session.in_tray} sack={session.in_sack}/>
       <Verdict/>
     </div>
     <footer>

@@ -9,6 +9,8 @@ table instruction(chore: Chore) -> Str {
   :rub    => "Take the mitt off the pole and scrub the green-coated kernels, or press Rub."
   :pick   => "A ringed stone has reached the top. Tap it to flick it out, or press Pick."
   :scoop  => "All your grain is on the ground. Drag along the ground to gather it, or press Scoop."
+  :fill   => "There's room for the next lot. Tap a basket, or press Fill."
+  :bag    => "That's ready for the mill. Tap the sack to bag it, or press Bag."
 }
 
 table lesson(chore: Chore) -> Str {
@@ -17,6 +19,8 @@ table lesson(chore: Chore) -> Str {
   :rub    => "Each coat that wears through leaves one kernel and one husk."
   :pick   => "Stones are too heavy for the wind and too big for the weave, so they go by hand."
   :scoop  => "Heavy pieces land near and light ones far, so you can take the grain and leave the chaff."
+  :fill   => "No two lots are alike, so look at what's in this one before you start."
+  :bag    => "What goes into the sack stays there, grain and dirt alike."
 }
 
 table remedy(obstacle: Hindrance) -> Str {

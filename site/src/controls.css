@@ -8,7 +8,8 @@
 
 .chores {
   display: grid;
-  flex: 0 1 52rem;
+  flex: 1 1 34rem;
+  max-width: 66rem;
   grid-auto-columns: minmax(0, 1fr);
   grid-auto-flow: column;
   gap: 0.5rem;
@@ -85,19 +86,33 @@ small {
   text-align: end;
 }
 
-@media (max-width: 760px), (max-height: 520px) {
+@media (max-width: 1240px), (max-height: 520px) {
+  button { gap: 0.4rem }
   button small { display: none }
-  .chores { flex: 1 1 24rem }
+  .chores { flex-basis: 22rem; gap: 0.3rem }
   .controls { column-gap: 1rem }
 }
 
-@media (max-width: 640px) {
+@media (max-width: 820px) {
   button {
     flex-direction: column;
     gap: 0.2rem;
-    font-size: 0.9rem;
+    padding-inline: 0;
+    font-size: min(0.9rem, 3.7vw);
   }
 
+  .waiting {
+    padding: 0 0.2rem;
+    font-size: min(0.7rem, 2.7vw);
+  }
+}
+
+/* A phone that's on its side has no height to spare. */
+@media (max-width: 820px) and (max-height: 520px) {
+  button { gap: 0; padding-block: 0.1rem }
+}
+
+@media (max-width: 640px) {
   .breeze {
     display: flex;
     width: 100%;

@@ -10,6 +10,8 @@ table label(chore: Chore) -> Str {
   :rub    => "Rub"
   :pick   => "Pick"
   :scoop  => "Scoop"
+  :fill   => "Fill"
+  :bag    => "Bag"
 }
 
 table purpose(chore: Chore) -> Str {
@@ -18,6 +20,8 @@ table purpose(chore: Chore) -> Str {
   :rub    => "frees kernels"
   :pick   => "stones on top"
   :scoop  => "gathers spills"
+  :fill   => "the next lot"
+  :bag    => "into the sack"
 }
 
 pub view Controls() {
@@ -60,6 +64,8 @@ view ChoreButton(chore: Chore) {
       :rub => <Icon name={icons.hand}/>
       :pick => <Icon name={icons.pointer}/>
       :scoop => <Icon name={icons.shovel}/>
+      :fill => <Icon name={icons.shopping_basket}/>
+      :bag => <Icon name={icons.wheat}/>
     }
     <span>{label(chore)} <small>{purpose(chore)}</small></span>
     if @times_waiting > 0 {

@@ -9,6 +9,8 @@ pub const commands: List<Command<Chore>> = [
   Command { id: Chore.rub, label: "Rub", keys: "r" },
   Command { id: Chore.pick, label: "Pick", keys: "p" },
   Command { id: Chore.scoop, label: "Scoop", keys: "s" },
+  Command { id: Chore.fill, label: "Fill", keys: "f" },
+  Command { id: Chore.bag, label: "Bag", keys: "b" },
 ]
 
 var listener = shortcuts.Listener()

@@ -6,6 +6,10 @@ pub table Notice | words: Str {
   bare_ground    | "There's nothing on the ground to scoop."
   no_stones      | "There are no stones in the tray."
   buried_stones  | "No stone is on top yet. Jiggle to bring them up."
+  no_basket      | "Both baskets are empty."
+  no_room        | "There's no room in the tray."
+  nothing_to_bag | "There's nothing in the tray to bag."
+  too_dirty      | "The miller takes nothing under 95% pure."
 }
 
 var times_given = Map<Notice, Int>()

@@ -1,7 +1,7 @@
 section {
   position: absolute;
   inset: 1.1rem 1.5rem auto auto;
-  width: 14.5rem;
+  width: 15.5rem;
   padding: 0.8rem 1rem;
   border: 1px solid rgb(255 240 220 / 0.14);
   border-radius: var(--radius);
@@ -63,6 +63,25 @@ b {
   margin-inline-start: auto;
 }
 
+#lot {
+  color: var(--cream);
+  font-weight: 600;
+}
+
+#sack {
+  display: flex;
+  gap: 0.4rem;
+  margin-top: 0.5rem;
+  padding-top: 0.5rem;
+  border-top: 1px solid rgb(255 240 220 / 0.14);
+  font-size: 0.82rem;
+  white-space: nowrap;
+}
+
+#sack b {
+  color: var(--gold);
+}
+
 @media (max-width: 640px), (max-height: 520px) {
   section {
     inset: 0.6rem 0.6rem auto auto;
@@ -73,12 +92,15 @@ b {
     gap: 0 0.7rem;
     padding: 0.4rem 0.7rem;
     font-size: 0.75rem;
-    line-height: 1.3;
+    line-height: 1.08;
   }
 
-  strong { font-size: 2rem }
+  strong { font-size: 1.8rem }
+  .shares { margin: 0.25rem 0 }
   ul { grid-area: 1 / 2 / 3; gap: 0 }
-  canvas { width: 21px; height: 16px }
+  #lot, #sack { grid-area: 3 / 1 / 4 / 3; margin-top: 2px }
+  #sack { justify-self: end; padding: 0; border: 0; font-size: inherit }
+  canvas { width: 17px; height: 13px }
 }
 
 @media (max-width: 559px), (max-width: 640px) and (min-height: 521px) {

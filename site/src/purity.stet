@@ -1,14 +1,16 @@
-// The panel that counts what's in the tray.
+// The panel that names the lot, and counts what's in the tray and the sack.
 import browser
 import ./picture/camera { Camera }
 import ./picture/pen { fresh_pen }
 import ./picture/pieces { paint_piece }
+import ./rules/harvest { Lot }
 import ./rules/stock { Kind }
 import ./rules/tally { Tally, percent }
 import ./rules/vector { xy }
 
-pub view Purity(tally: Tally) {
-  <section aria-label="In the tray">
+pub view Purity(lot: Lot, tally: Tally, sack: Tally) {
+  <section aria-label="The tray and the sack">
+    <p id="lot">{lot.title}</p>
     <div class="headline">
       if tally.purity() is some(share) {
         <p id="purity"><strong>{percent(share)}</strong>" pure"</p>
@@ -34,6 +36,14 @@ pub view Purity(tally: Tally) {
         </li>
       }
     </ul>
+    <p id="sack">
+      <span>"Sack "</span>
+      if sack.purity() is some(share) {
+        <b>"{sack.kernels.with_noun("kernel", "kernels")}, {percent(share)} pure"</b>
+      } else {
+        <b>"Empty"</b>
+      }
+    </p>
   </section>
 }
 

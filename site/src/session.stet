@@ -7,7 +7,7 @@ import ./rules/dragging { Drag, Target }
 import ./rules/moves { Chore, Move, plan }
 import ./rules/queue { Queue }
 import ./rules/vector { Vector }
-import ./rules/world { Grip, World }
+import ./rules/world { Grip, Refusal, World }
 
 data Playing { chore: Chore, move: Move, since: F64 }
 
@@ -25,12 +25,16 @@ var playing: Playing? = none
 var spare_seconds = 0.0
 
 pub live in_tray = @world.count(:tray)
-pub live chore = @playing?.chore
+pub live in_sack = @world.count(:sack)
+pub live chore = if @world.is_pouring() { @last_chore } else { @playing?.chore }
 pub live advice = advise(@world)
 pub live has_work_to_lose = @has_begun and @advice is not :clean(_, 0)
 
 // A chore that could be playing never takes up a place in the queue.
-tested claim @waiting.chores.is_empty() or @playing is not none or @drag is not none
+tested claim @waiting.chores.is_empty()
+  or @playing is not none
+  or @drag is not none
+  or @world.is_pouring()
 
 fn new_world() -> World { World(Random.below(1_000_000)) }
 
@@ -55,8 +59,7 @@ pub fn ask_for(wanted: Chore) {
 
 // A person's own hands take over from any chore.
 pub fn grab(target: Target, point: Vector) {
-  @has_begun = true
-  @last_chore = target.chore()
+  note_work(target.chore())
   @drag = Drag(target, point)
   @playing = none
   @waiting = Queue()
@@ -74,7 +77,7 @@ pub fn advance(seconds: F64) {
   @spare_seconds += seconds
   while @spare_seconds >= tick_seconds {
     @spare_seconds -= tick_seconds
-    grip = dragged_grip() else played_grip()
+    grip = if @world.is_pouring() { Grip.nothing } else { dragged_grip() else played_grip() }
     @world.tick(grip, @breeze)
     start_next_chore()
   }
@@ -84,20 +87,51 @@ pub fn advance(seconds: F64) {
 fn start_next_chore() {
   claim after plan(_, _) returned none { notices.give called }
 
-  while @playing is none and @drag is none {
+  try_to_pour()
+  while @playing is none and @drag is none and not @world.is_pouring() {
     wanted = @waiting.next() else return
     move = plan(wanted, @world) else {
       notices.give(excuse(wanted))
       continue
     }
 
-    @has_begun = true
-    @last_chore = wanted
     @playing = Playing { chore: wanted, move, since: @world.seconds }
+    if move == :wait_to_pour { try_to_pour() } else { note_work(wanted) }
   }
 }
 
-// Only scooping and picking can have nothing to work on.
+fn note_work(done: Chore?) {
+  @has_begun = true
+  @last_chore = done
+}
+
+// Fill and Bag hold their turn until everything has come down, and only then judge the tray.
+fn try_to_pour() {
+  claim after World.begin_filling(_) failed _ { notices.give called }
+  claim after World.begin_bagging(_) failed _ { notices.give called }
+
+  current = @playing else return
+  if current.move != :wait_to_pour or not @world.has_come_down() { return }
+  wanted = current.chore
+  @playing = none
+  {
+    if wanted == :fill { @world.begin_filling() } else { @world.begin_bagging() }
+  } catch refusal {
+    notices.give(notice_for(refusal))
+    return
+  }
+
+  note_work(wanted)
+}
+
+table notice_for(refusal: Refusal) -> Notice {
+  :no_basket      => :no_basket
+  :no_room        => :no_room
+  :nothing_to_bag => :nothing_to_bag
+  :too_dirty      => :too_dirty
+}
+
+// Only scooping and picking can have no move.
 fn excuse(wanted: Chore) -> Notice {
   if wanted == :scoop { return :bare_ground }
   if @in_tray.stones == 0 { :no_stones } else { :buried_stones }

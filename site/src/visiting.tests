@@ -43,3 +43,25 @@ pub fn point(tab: BrowserTab, x: F64, y: F64) {
   pixel = on_screen(tab, xy(x, y))
   tab.point_at(floor(), pixel.x, pixel.y)
 }
+
+// The rows of Count, whose columns are the tray, the air or scoop, the ground, the baskets, the sack,
+// the total, and the total at the start.
+pub fn counted(tab: BrowserTab) -> List<Text> {
+  tab.click("Count")
+  rows = tab.texts(css("tbody tr"))
+  tab.click("Close")
+  rows
+}
+
+pub fn expect_new_harvest(tab: BrowserTab) {
+  expect tab.texts(css("#lot, #purity, #fraction, #sack b"))
+    == ["Good wheat", "56.6% pure", "360 kernels in 635 pieces", "Empty"]
+  expect tab.count(css(".playing, .waiting, #verdict, #fan li")) == 0
+  expect counted(tab) == [
+    "Kernels 360 0 0 480 0 840 840",
+    "Coated kernels 40 0 0 120 0 160 160",
+    "Husks 170 0 0 300 0 470 470",
+    "Grit 60 0 0 170 0 230 230",
+    "Stones 5 0 0 10 0 15 15",
+  ]
+}

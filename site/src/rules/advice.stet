@@ -11,8 +11,7 @@ pub type Advice = watch | next(Chore) | clean(kept: Int, spilled: Int)
 const many_husks = 50
 
 pub fn advise(world: World) -> Advice {
-  is_settled = world.heap.is_at_rest() and not world.bodies.any(body => body.place is :air | :scoop)
-  if not is_settled { return :watch }
+  if not (world.heap.is_at_rest() and world.has_come_down()) { return :watch }
   judge(world.count(:tray), world.count(:ground), not world.loose_stones().is_empty())
 }
 

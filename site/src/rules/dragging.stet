@@ -21,6 +21,9 @@ pub fn Target.chore(self) -> Chore? {
 
 // `slack` is how far a press may miss a small thing by.
 pub fn target_at(world: World, point: Vector, slack: F64) -> Target? {
+  claim if world.is_pouring() { result is none }
+
+  if world.is_pouring() { return none }
   nearest = world.loose_stones().min_by(index => (world.bodies[index].position - point).length())
   if nearest is some(index) {
     stone = world.bodies[index]

@@ -4,7 +4,7 @@ import ./tray { home, weave_height, with_room }
 import ./vector { xy }
 import ./world { Grip, World }
 
-pub type Chore = toss | jiggle | rub | pick | scoop
+pub type Chore = toss | jiggle | rub | pick | scoop | fill | bag
 
 // `x` is where the tray was when the move began.
 pub type Move =
@@ -13,6 +13,7 @@ pub type Move =
   | rub(x: F64, tops: List<F64>)
   | pick(stones: List<Int>)
   | scoop(patch: F64)
+  | wait_to_pour
 
 // The move that does a chore, or none if there's nothing to do it to.
 pub fn plan(chore: Chore, world: World) -> Move? {
@@ -23,6 +24,7 @@ pub fn plan(chore: Chore, world: World) -> Move? {
     :rub => :rub(x, heap_tops(world))
     :scoop => :scoop(try richest_patch(world))
     :pick => if world.loose_stones().is_empty() { none } else { :pick(world.loose_stones()) }
+    :fill | :bag => :wait_to_pour
   }
 }
 
@@ -34,6 +36,8 @@ pub fn Move.grip_at(self, seconds: F64) -> Grip? {
     :rub(x, tops) => rub(x, tops, seconds)
     :scoop(patch) => scoop(patch, seconds)
     :pick(stones) => :stone(try stones.get((seconds / 0.3).to_int_clamped()))
+    // This lasts until everything has come down, and then the world does the pouring.
+    :wait_to_pour => :nothing
   }
 }
 

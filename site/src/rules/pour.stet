@@ -5,10 +5,10 @@ import ./tray { Tray, headroom, home, rim, weave_height }
 import ./vector { Vector, heading, xy }
 
 // `stand` is where its mouth is when it isn't in use, which is upwind of the fan.
-pub table Vessel | place: Place | stand: Vector {
-  first_basket | :first_basket | xy(248.0, 88.0)
-  second_basket | :second_basket | xy(166.0, 88.0)
-  sack | :sack | xy(78.0, 108.0)
+pub table Vessel | place: Place   | stand: Vector {
+  first_basket   | :first_basket  | xy(248.0, 88.0)
+  second_basket  | :second_basket | xy(166.0, 88.0)
+  sack           | :sack          | xy(78.0, 108.0)
 }
 
 pub const mouth_half_width = 36.0

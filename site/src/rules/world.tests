@@ -74,7 +74,7 @@ test "each notch of the breeze carries a husk further" {
   }
 }
 
-test "a heap whose kernels, husks and grit have swapped names goes through every chore the same" {
+test "a heap whose kernels, husks and grit have swapped names goes through cleaning the same" {
   var world = World(1)
   swapped = world.stock.kinds.map(kind => match kind {
     :kernel => Kind.husk
@@ -84,7 +84,7 @@ test "a heap whose kernels, husks and grit have swapped names goes through every
   })
 
   var renamed = World { ..world, stock: Stock(swapped) }
-  for chore in Chore.all {
+  for chore in [Chore.toss, :jiggle, :rub, :pick, :scoop] {
     move = plan(chore, world) else panic("there's something to do each chore to")
     play(edit world, move)
     play(edit renamed, move)
