@@ -1,5 +1,8 @@
 import test_tabs { BrowserTab, becomes_true, css, wait }
-import ./visiting { counted, expect_new_harvest, open_small_page, point, shown }
+import ./rules/vector { xy }
+import ./visiting {
+  counted, expect_new_harvest, floor, is_drawn, on_screen, open_small_page, point, shown, tap,
+}
 
 with test_tabs
 
@@ -55,4 +58,35 @@ test "a pour that's waiting for the grain holds its turn, and a hand cancels it"
     wait(2s)
     expect tab.count(css(".playing, .waiting, .toast")) == 0
   }
+}
+
+test "the sack and the baskets are drawn, and a tap on one waits its turn as its button does" {
+  set_time_limit(120s)
+  tab = open_small_page()
+  tab.click("Rub")
+  for x in [78.0, 166.0, 248.0] {
+    expect is_drawn(tab, xy(x, 65.0))
+    tap(tab, x, 65.0)
+  }
+
+  expect tab.name_of(css(".playing")) == "Rub"
+  expect tab.texts(css("#waiting")) == ["Waiting: Bag, Fill, Fill"]
+  wait(3500ms)
+  expect tab.is_visible(too_dirty) and tab.is_visible(no_room)
+}
+
+test "a drag that starts on the sack scoops as it always did, and an interrupted touch does nothing" {
+  set_time_limit(120s)
+  tab = open_small_page()
+  sack = on_screen(tab, xy(78.0, 65.0))
+  tab.finger_down(floor(), sack.x, sack.y)
+  tab.cancel_touch()
+  point(tab, 78.0, 65.0)
+  tab.pointer_down()
+  point(tab, 900.0, 0.0)
+  wait(500ms)
+  expect is_drawn(tab, xy(900.0, 0.0))
+  tab.pointer_up()
+  wait(500ms)
+  expect tab.count(css(".playing, .waiting, .toast")) == 0
 }

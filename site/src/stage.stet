@@ -4,8 +4,9 @@ import ./fan_labels { FanLabels }
 import ./picture/painter { Painter }
 import ./picture/pen { fresh_pen }
 import ./picture/scenery { draw_scenery }
-import ./rules/dragging { Target, target_at }
+import ./rules/dragging { Target, tapped_at, target_at }
 import ./rules/fan { bands }
+import ./rules/moves { Chore }
 import ./rules/vector { Vector, xy }
 import ./session
 import ./sound
@@ -16,30 +17,63 @@ live camera = viewpoint.camera
 // The id of the pointer that's dragging. Any other is ignored until it lets go.
 var holder: Int? = none
 var hovered: Target? = none
+var is_over_vessel = false
+
+// A press on a basket or the sack. It's a tap if it's let go there, and otherwise it drags whatever
+// it would have with no vessel in the way.
+data Tap { chore: Chore, point: Vector }
+
+var tap: Tap? = none
 
 // How many pixels a press may miss by.
 const slack_pixels = 12.0
 
-fn point_of(event: PointerEvent) -> Vector { @camera.to_world(xy(event.x, event.y)) }
+live slack = slack_pixels / @camera.scale
 
-fn target_of(event: PointerEvent) -> Target? {
-  target_at(session.world, point_of(event), slack_pixels / @camera.scale)
-}
+fn point_of(event: PointerEvent) -> Vector { @camera.to_world(xy(event.x, event.y)) }
 
 fn press(event: PointerEvent) {
   if event.button != 0 or @holder is not none { return }
-  target = target_of(event) else return
-  @holder = event.id
-  session.grab(target, point_of(event))
+  point = point_of(event)
+  if tapped_at(session.world, point, @slack) is some(chore) {
+    @holder = event.id
+    @tap = Tap { chore, point }
+  } else {
+    grab(event.id, point)
+  }
+}
+
+fn grab(pointer: Int, point: Vector) {
+  target = target_at(session.world, point, @slack) else return
+  @holder = pointer
+  session.grab(target, point)
 }
 
 fn follow(event: PointerEvent) {
-  if @holder == event.id { session.drag_to(point_of(event)) } else { @hovered = target_of(event) }
+  point = point_of(event)
+  if @holder != event.id {
+    @hovered = target_at(session.world, point, @slack)
+    @is_over_vessel = tapped_at(session.world, point, @slack) is not none
+    return
+  }
+
+  if @tap?.point is some(start) {
+    if (point - start).length() < @slack { return }
+    (@tap, @holder) = (none, none)
+    grab(event.id, start)
+  }
+
+  session.drag_to(point)
+}
+
+fn lift(pointer: Int) {
+  if @holder == pointer and @tap?.chore is some(chore) { session.ask_for(chore) }
+  release(pointer)
 }
 
 fn release(pointer: Int) {
   if @holder != pointer { return }
-  @holder = none
+  (@tap, @holder) = (none, none)
   session.let_go()
 }
 
@@ -92,13 +126,13 @@ pub view Stage() {
       id="floor"
       role="img"
       aria-label="A tray of grain, held over a threshing floor"
-      class.holding={@holder is not none}
+      class.holding={@holder is not none and @tap is none}
       class.can-grab={@hovered is not none}
-      class.can-pick={@hovered is some(:stone(_))}
+      class.can-pick={@is_over_vessel or @hovered is some(:stone(_))}
       on.mount={await animate(element)}
       on.pointerdown={press(event)}
       on.pointermove={follow(event)}
-      on.pointerup={release(event.id)}
+      on.pointerup={lift(event.id)}
       on.pointercancel={release(event.id)}
     ></canvas>
     <FanLabels bands={bands(session.world)} camera={@camera} on.follow={viewpoint.step_back()}/>

@@ -44,8 +44,8 @@ pub fn point(tab: BrowserTab, x: F64, y: F64) {
   tab.point_at(floor(), pixel.x, pixel.y)
 }
 
-// The rows of Count, whose columns are the tray, the air or scoop, the ground, the baskets, the sack,
-// the total, and the total at the start.
+// The rows of Count, whose columns are the tray, the air or scoop, the ground, the baskets, the
+// sack, the total, and the total at the start.
 pub fn counted(tab: BrowserTab) -> List<Text> {
   tab.click("Count")
   rows = tab.texts(css("tbody tr"))
@@ -64,4 +64,10 @@ pub fn expect_new_harvest(tab: BrowserTab) {
     "Grit 60 0 0 170 0 230 230",
     "Stones 5 0 0 10 0 15 15",
   ]
+}
+
+pub fn tap(tab: BrowserTab, x: F64, y: F64) {
+  point(tab, x, y)
+  tab.pointer_down()
+  tab.pointer_up()
 }

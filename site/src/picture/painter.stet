@@ -3,6 +3,7 @@ import browser
 import math { tau }
 import ../rules/body { Body, Place }
 import ../rules/mitt { Mitt, peg }
+import ../rules/pour { Vessel }
 import ../rules/tray { Tray, rim }
 import ../rules/vector { xy }
 import ../rules/world { World }
@@ -12,6 +13,7 @@ import ./pen { Pen, oval, stroke }
 import ./pieces { PieceStamps }
 import ./stamp { Stamp }
 import ./tools
+import ./vessels { VesselStamps }
 import ./windmarks
 
 // Its stamps suit a camera with this `scale`.
@@ -22,6 +24,7 @@ pub type Painter {
   tray_edge: Stamp,
   mitt: Stamp,
   scoop: Stamp,
+  vessels: List<VesselStamps>,
 }
 
 pub fn Painter.new(scale: F64) -> Painter {
@@ -32,6 +35,7 @@ pub fn Painter.new(scale: F64) -> Painter {
     tray_edge: Stamp(basket.reach, scale, basket.paint_edge),
     mitt: Stamp(tools.mitt_reach, scale, tools.paint_mitt),
     scoop: Stamp(tools.scoop_reach, scale, tools.paint_scoop),
+    vessels: Vessel.all.map(vessel => VesselStamps(vessel, scale)),
   }
 }
 
@@ -39,6 +43,10 @@ pub fn Painter.draw(self, pen: Pen, world: World) {
   windmarks.draw_streaks(pen, world.air.wind, world.blown)
   windmarks.draw_pole(pen, world.air.wind, world.seconds)
   draw_shadow(pen, world.tray)
+  for vessel in Vessel.all {
+    if vessel != world.pour?.vessel { @draw_vessel(pen, world, vessel) }
+  }
+
   @draw_pieces(pen, world, :ground)
   @draw_pieces(pen, world, :air)
   @tray_inside.draw(pen, world.tray.position, world.tray.tilt)
@@ -48,6 +56,15 @@ pub fn Painter.draw(self, pen: Pen, world: World) {
   @scoop.draw(pen, world.scoop.position, world.scoop.angle())
   @draw_pieces(pen, world, :scoop)
   @mitt.draw(pen, world.mitt.position, mitt_angle(world.mitt))
+  if world.pour is some(pour) {
+    @draw_vessel(pen, world, pour.vessel)
+    @draw_pieces(pen, world, :stream)
+  }
+}
+
+fn Painter.draw_vessel(self, pen: Pen, world: World, vessel: Vessel) {
+  pose = vessel.pose(world.pour, world.tray)
+  @vessels[Int(vessel)].draw(pen, pose, world.count(vessel.place).total())
 }
 
 // The mitt swings down to hang by its cuff as it nears the peg.

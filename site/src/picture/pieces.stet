@@ -1,7 +1,7 @@
 // What each kind of piece looks like.
 import browser
 import ../rules/body { Body }
-import ../rules/harvest { usual_radius }
+import ../rules/harvest { is_thin, usual_radius }
 import ../rules/stock { Kind }
 import ../rules/vector { Vector, heading, xy }
 import ./pen { Pen, curve, line, oval, polygon, stroke }
@@ -9,7 +9,7 @@ import ./stamp { Stamp }
 
 const shades = 4
 
-pub type PieceStamps { stamps: List<Stamp> }
+pub type PieceStamps { stamps: List<Stamp>, thin_stamps: List<Stamp> }
 
 pub fn PieceStamps.new(scale: F64) -> PieceStamps {
   var stamps = List<Stamp>()
@@ -21,19 +21,25 @@ pub fn PieceStamps.new(scale: F64) -> PieceStamps {
     }
   }
 
-  PieceStamps { stamps }
+  thin_stamps = List.filled_by(shades, shade => {
+    Stamp(xy(2.6, 1.5), scale * usual_radius(:kernel), pen => paint_thin_kernel(pen, F64(shade)))
+  })
+
+  PieceStamps { stamps, thin_stamps }
 }
 
 // The ground is seen from a little above, so a piece that has veered away is drawn higher.
 pub fn drawn_at(body: Body) -> Vector { body.position + xy(0.0, body.depth) }
 
 pub fn PieceStamps.draw(self, pen: Pen, index: Int, kind: Kind, body: Body) {
-  @stamps[Int(kind) * shades + index % shades].draw(
-    pen,
-    drawn_at(body),
-    body.angle,
-    size: body.radius,
-  )
+  shade = index % shades
+  stamp = if is_thin(kind, body) {
+    @thin_stamps[shade]
+  } else {
+    @stamps[Int(kind) * shades + shade]
+  }
+
+  stamp.draw(pen, drawn_at(body), body.angle, size: body.radius)
 }
 
 // Paints a piece whose radius is 1.
@@ -52,6 +58,24 @@ fn paint_kernel(pen: Pen, shade: F64) {
   oval(pen, xy(0.0, 0.04), xy(1.33, 0.85), "hsl({35.0 + 2.0 * shade} 88% {52.0 + 3.0 * shade}%)")
   oval(pen, xy(-0.15, 0.38), xy(0.75, 0.26), "rgb(255 236 170 / 0.65)")
   curve(pen, xy(-0.95, -0.05), xy(0.0, -0.3), xy(0.95, -0.05), 0.16, "rgb(140 72 14 / 0.7)")
+}
+
+// It's narrow, dull and wrinkled.
+pub fn paint_thin_kernel(pen: Pen, shade: F64) {
+  side = List.filled_by(9, i => {
+    along = F64(i) / 4.0 - 1.0
+    xy(1.65 * along, (1.0 - along * along).sqrt() * (if i % 2 == 0 { 0.55 } else { 0.85 }))
+  })
+
+  polygon(
+    pen,
+    side + side.map(point => -point),
+    "hsl({24.0 + 2.0 * shade} 58% {46.0 + 3.0 * shade}%)",
+  )
+  stroke(pen, 0.13, "#5a300e")
+  for x in [-0.8, 0.0, 0.8] {
+    line(pen, [xy(x - 0.1, -0.4), xy(x + 0.1, 0.4)], 0.14, "#6e3c12")
+  }
 }
 
 fn paint_coated(pen: Pen, shade: F64) {

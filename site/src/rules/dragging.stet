@@ -1,9 +1,10 @@
 // What a press takes hold of, and how a drag leads the hands.
 import ./body { tick_seconds }
 import ./moves { Chore }
+import ./pour { Vessel, mouth_half_width }
 import ./scoop { is_on_floor }
 import ./tray { headroom, rim }
-import ./vector { Vector }
+import ./vector { Vector, xy }
 import ./world { Grip, World }
 
 // `offset` leads from the pointer to the tray, so that the tray doesn't jump when it's grabbed.
@@ -37,6 +38,20 @@ pub fn target_at(world: World, point: Vector, slack: F64) -> Target? {
   }
 
   if is_on_floor(point) { :ground } else { none }
+}
+
+// The chore that a tap here asks for, if it's on a basket or the sack.
+pub fn tapped_at(world: World, point: Vector, slack: F64) -> Chore? {
+  if target_at(world, point, slack) is some(:stone(_)) { return none }
+  for vessel in Vessel.all {
+    pose = vessel.pose(world.pour, world.tray)
+    offset = (point - pose.point_at(xy(0.0, -vessel.depth / 2.0))) / pose.size
+    if offset.x.abs() < mouth_half_width + 5.0 and offset.y.abs() < vessel.depth / 2.0 + slack {
+      return if vessel == :sack { :bag } else { :fill }
+    }
+  }
+
+  none
 }
 
 // A flick or a tap can be over within one frame, so the hands follow through for a moment.

@@ -5,10 +5,10 @@ import ./tray { Tray, headroom, home, rim, weave_height }
 import ./vector { Vector, heading, xy }
 
 // `stand` is where its mouth is when it isn't in use, which is upwind of the fan.
-pub table Vessel | place: Place   | stand: Vector {
-  first_basket   | :first_basket  | xy(248.0, 88.0)
-  second_basket  | :second_basket | xy(166.0, 88.0)
-  sack           | :sack          | xy(78.0, 108.0)
+pub table Vessel | place: Place   | depth: F64 | stand: Vector {
+  first_basket   | :first_basket  | 46.0       | xy(248.0, 88.0)
+  second_basket  | :second_basket | 46.0       | xy(166.0, 88.0)
+  sack           | :sack          | 84.0       | xy(78.0, 108.0)
 }
 
 pub const mouth_half_width = 36.0
@@ -34,6 +34,12 @@ pub fn Pour.is_over(self, bodies: [Body]) -> Bool {
 // A vessel stands at the back of the floor, and so looks larger when it's brought forward.
 pub data Pose { mouth: Vector, angle: F64 = 0.0, size: F64 = 1.0 }
 pub Pose is vector
+
+// Where a spot on the vessel is, measured from the middle of its mouth.
+pub fn Pose.point_at(self, spot: Vector) -> Vector {
+  across = heading(@angle) * @size
+  @mouth + across * spot.x + across.quarter_turn() * spot.y
+}
 
 pub fn Vessel.pose(self, pour: Pour?, tray: Tray) -> Pose {
   standing = Pose { mouth: @stand }
