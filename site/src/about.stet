@@ -19,10 +19,17 @@ pub view About(on.close) {
       <li>
         <b>"Scoop"</b>" by dragging along the ground. Lift it to pass over, and let go to pour."
       </li>
+      <li>
+        <b>"Fill"</b>
+        " the tray with the next lot by tapping a basket. Thin grain blows away easily."
+      </li>
+      <li>
+        <b>"Bag"</b>" the whole tray by tapping the sack. It's for good, and has to be 95% pure."
+      </li>
     </ul>
     <p>
-      "Purity is the number of bare kernels in the tray, out of all the pieces in it. See if you "
-      "can reach 100% with all 400. The buttons and these keys do each chore for you."
+      "Purity is the number of bare kernels in the tray or the sack, out of all the pieces in it. "
+      "See if you can bag all 1,000 at 100%. The buttons and these keys do each chore for you."
     </p>
     <shortcuts.Sheet commands={keys.commands}/>
     <button on.click={on.close()}>"Close"</button>

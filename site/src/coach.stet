@@ -1,5 +1,6 @@
 // The words that say what to try next, and why it works.
-import ./rules/advice { Hindrance, hindrance }
+import ./rules/advice { Hindrance, breeze_limit, hindrance }
+import ./rules/air { Breeze }
 import ./rules/moves { Chore }
 import ./session
 
@@ -8,7 +9,7 @@ table instruction(chore: Chore) -> Str {
   :jiggle => "Shake the tray from side to side, or press Jiggle, to shift the grit and stones."
   :rub    => "Take the mitt off the pole and scrub the green-coated kernels, or press Rub."
   :pick   => "A ringed stone has reached the top. Tap it to flick it out, or press Pick."
-  :scoop  => "All your grain is on the ground. Drag along the ground to gather it, or press Scoop."
+  :scoop  => "There's still grain on the ground. Drag along it there, or press Scoop."
   :fill   => "There's room for the next lot. Tap a basket, or press Fill."
   :bag    => "That's ready for the mill. Tap the sack to bag it, or press Bag."
 }
@@ -29,11 +30,28 @@ table remedy(obstacle: Hindrance) -> Str {
   :shelter      => "The breeze dies away at this end. Carry the tray back toward the pole, and toss."
 }
 
+// Thin grain leaves little choice of breeze, so the coach names the limit before every toss.
+fn thin_grain_advice(limit: Breeze, breeze: Breeze, obstacle: Hindrance?) -> Text {
+  if obstacle == :shelter { return remedy(:shelter) }
+  if breeze > limit {
+    return "Thin grain would blow away. Turn the breeze down to {limit} or less, and then toss."
+  }
+
+  if obstacle is none {
+    "Keep the breeze at {limit} or less for thin grain. Flick the tray upward, or press Toss."
+  } else {
+    "Turn up the breeze for the husks, but keep it at {limit} or less for the thin grain."
+  }
+}
+
 pub view Coach() {
   live obstacle = hindrance(session.world, session.breeze)
+  live thin_limit = breeze_limit(session.world)
 
   <p id="coach" role="status">
     match (session.advice, session.last_chore) {
+      (:next(:toss), _)
+        if @thin_limit is some(limit) => "{thin_grain_advice(limit, session.breeze, @obstacle)}"
       (:next(:toss), _) if @obstacle is some(found) => "{remedy(found)}"
       (:next(chore), _) => "{instruction(chore)}"
       (:watch, some(chore)) => "{lesson(chore)}"
@@ -41,22 +59,16 @@ pub view Coach() {
         :watch,
         none,
       ) => "Flick up to toss and shake sideways to jiggle. Keep the tray under the grain."
-      (
-        :clean(_, 0),
-        _,
-      ) => "That's ready for the mill. Start a new tray, or scoop it all back and go again."
-      (:clean(_, _), _) => "There's still grain on the ground. Drag along it there, or press Scoop."
+      (:done, _) => "All the grain is in the sack. Start a new harvest to go again."
     }
   </p>
 }
 
 pub view Verdict() {
-  if session.advice is :clean(kept, spilled) {
+  if session.outcome is some(outcome) {
     <div id="verdict">
-      <h2>
-        if spilled == 0 { "Not a kernel lost" } else { "Clean grain" }
-      </h2>
-      <p>"You have {kept} of {kept + spilled} kernels, and nothing else."</p>
+      <h2>{outcome.heading()}</h2>
+      <p>{outcome.figures()}</p>
     </div>
   }
 }

@@ -1,5 +1,7 @@
 import test_tabs { becomes_true, css, wait }
-import ./visiting { open_page, point, shown }
+import ./visiting {
+  expect_new_harvest, follow_coach, follow_coach_to, open_page, open_small_page, point, shown,
+}
 
 with test_tabs
 
@@ -30,44 +32,58 @@ test "a chore that has nothing to work on says why, and Pick works after a jiggl
   expect becomes_true(2s, () => shown(tab, :stone) < 4)
 }
 
-test "a new tray asks before it throws work away, and drops the chores that were under way" {
+test "a new harvest asks before it throws work away, and drops the chores that were under way" {
   set_time_limit(120s)
   tab = open_page()
-  tab.click("New tray")
-  expect not tab.is_visible("Start a new tray?")
+
+  // A chore that's refused isn't work, and its notice goes with the old harvest.
+  tab.click("Bag")
+  wait(100ms)
+  expect tab.count(css(".toast")) == 1
+  tab.click("New harvest")
+  expect not tab.is_visible("Start a new harvest?")
+  wait(500ms)
+  expect tab.count(css(".toast")) == 0
   tab.click("Toss")
   wait(1100ms)
   tab.click("Jiggle")
   expect tab.count(css(".waiting")) == 1
-  tab.click("New tray")
-  expect tab.is_visible("Start a new tray?")
+  tab.click("New harvest")
+  expect tab.is_visible("Start a new harvest?")
   tab.click("Cancel")
   expect shown(tab, :kernel) == 0
-  tab.click("New tray")
+  tab.click("New harvest")
   tab.click("Start over")
   wait(500ms)
   expect tab.texts(css("#fraction")) == ["360 kernels in 635 pieces"]
   expect tab.count(css(".playing, .waiting")) == 0
 }
 
-test "pressing whichever button is lit ends with all the grain, clean" {
-  set_time_limit(5m)
-  tab = open_page()
-
-  // A small window is much quicker to paint.
-  tab.resize(390, 600)
-  var presses = 0
-  while tab.texts(css("#verdict h2")) != ["Not a kernel lost"] {
-    tab.click(if tab.count(css(".advised")) == 1 { css(".advised") } else { "Scoop" })
-    wait(2500ms)
-    while tab.count(css(".advised, #verdict")) == 0 { wait(500ms) }
-    presses += 1
-    expect presses <= 25
+test "pressing whichever button is lit ends with all the grain in the sack, clean" {
+  set_time_limit(15m)
+  tab = open_small_page()
+  follow_coach_to(tab, "Bag")
+  expect tab.texts(css("#purity, #fraction")) == ["100.0% pure", "400 kernels in 400 pieces"]
+  expect tab.texts(css("#fan span")) == ["5 stones", "60 grit", "210 husks"]
+  for _ in 0..2 {
+    follow_coach_to(tab, "Fill")
+    follow_coach(tab)
   }
 
-  expect tab.texts(css("#purity, #fraction")) == ["100.0% pure", "400 kernels in 400 pieces"]
-  expect tab.is_visible("You have 400 of 400 kernels, and nothing else.")
-  expect tab.texts(css("#fan span")) == ["5 stones", "60 grit", "210 husks →"]
+  expect tab.texts(css("#lot")) == ["Thin grain"] and tab.name_of(css(".advised")) == "Toss"
+  for breeze in 0..=10 {
+    tab.type("Breeze", "{breeze}")
+    expect tab.has_text(css("#coach"), " 4 or less")
+  }
+
+  follow_coach_to(tab, "Bag")
+  follow_coach(tab)
+  expect tab.texts(css("#verdict > *"))
+    == ["Not a kernel lost", "1,000 of 1,000 kernels, 100.0% pure"]
+  expect tab.texts(css("#fan span")) == ["15 stones", "230 grit", "630 husks"]
+  tab.click("New harvest")
+  expect not tab.is_visible("Start a new harvest?") and tab.value("Breeze") == "5"
+  expect_new_harvest(tab)
 }
 
 test "a tray that's carried to the sheltered end is told to come back" {

@@ -17,6 +17,8 @@ var times_given = Map<Notice, Int>()
 // A notice that's already showing starts its time afresh.
 pub fn give(notice: Notice) { @times_given.get_or_insert(notice, 0) += 1 }
 
+pub fn clear() { @times_given.clear() }
+
 pub view Notices() {
   <toasts.ToastList/>
   for notice, times in @times_given key notice { <OneToast notice={notice} times={times}/> }

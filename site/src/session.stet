@@ -7,12 +7,15 @@ import ./rules/dragging { Drag, Target }
 import ./rules/moves { Chore, Move, plan }
 import ./rules/queue { Queue }
 import ./rules/vector { Vector }
+import ./rules/verdict { verdict }
 import ./rules/world { Grip, Refusal, World }
+
+const first_breeze = 5
 
 data Playing { chore: Chore, move: Move, since: F64 }
 
 pub var world = new_world()
-pub var breeze: Breeze = 5
+pub var breeze: Breeze = first_breeze
 pub var last_chore: Chore? = none
 pub var waiting = Queue()
 
@@ -28,7 +31,8 @@ pub live in_tray = @world.count(:tray)
 pub live in_sack = @world.count(:sack)
 pub live chore = if @world.is_pouring() { @last_chore } else { @playing?.chore }
 pub live advice = advise(@world)
-pub live has_work_to_lose = @has_begun and @advice is not :clean(_, 0)
+pub live outcome = verdict(@world)
+pub live has_work_to_lose = @has_begun and not (@outcome?.is_perfect() else false)
 
 // A chore that could be playing never takes up a place in the queue.
 tested claim @waiting.chores.is_empty()
@@ -40,11 +44,13 @@ fn new_world() -> World { World(Random.below(1_000_000)) }
 
 pub fn start_over() {
   @world = new_world()
+  @breeze = first_breeze
   @has_begun = false
   @last_chore = none
   @drag = none
   @playing = none
   @waiting = Queue()
+  notices.clear()
 }
 
 pub fn set_breeze(strength: Breeze) { @breeze = strength }

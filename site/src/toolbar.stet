@@ -9,8 +9,8 @@ action start_over() {
   skip if running
 
   if session.has_work_to_lose {
-    detail = "This tray and everything on the ground will be cleared away."
-    if not await dialog.confirm("Start a new tray?", detail: detail, accept: "Start over") {
+    detail = "The sack, the tray and everything on the ground will be cleared away."
+    if not await dialog.confirm("Start a new harvest?", detail: detail, accept: "Start over") {
       return
     }
   }
@@ -27,7 +27,7 @@ pub view Toolbar(on.count, on.about) {
       <Icon name={if sound.is_on { icons.volume_2 } else { icons.volume_x }}/>
     </Tool>
     <Tool label="Count" on.click={on.count()}><Icon name={icons.tally_5}/></Tool>
-    <Tool label="New tray" on.click={start_over()}><Icon name={icons.rotate_ccw}/></Tool>
+    <Tool label="New harvest" on.click={start_over()}><Icon name={icons.rotate_ccw}/></Tool>
     <Tool label="About" on.click={on.about()}><Icon name={icons.info}/></Tool>
   </div>
 }

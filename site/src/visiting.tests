@@ -1,5 +1,5 @@
 // Helpers for the page's tests.
-import test_tabs { BrowserTab, css, open_tab, wait }
+import test_tabs { BrowserTab, becomes_true, css, open_tab, wait }
 import ./picture/camera { whole_floor }
 import ./rules/stock { Kind }
 import ./rules/vector { Vector, xy }
@@ -70,4 +70,37 @@ pub fn tap(tab: BrowserTab, x: F64, y: F64) {
   point(tab, x, y)
   tab.pointer_down()
   tab.pointer_up()
+}
+
+// Does what the coach says, about the breeze too, and waits for its next advice.
+pub fn follow_coach(tab: BrowserTab) {
+  loop {
+    breeze = tab.value("Breeze").to_int() else panic("the breeze is a number")
+    if tab.has_text(css("#coach"), "Turn up the breeze") {
+      tab.type("Breeze", "{breeze + 1}")
+    } else if tab.has_text(css("#coach"), "Turn the breeze down") {
+      tab.type("Breeze", "{breeze - 1}")
+    } else {
+      break
+    }
+  }
+
+  tab.click(css(".advised"))
+  wait(2s)
+  wait_for_rest(tab)
+}
+
+pub fn wait_for_rest(tab: BrowserTab) {
+  expect becomes_true(20s, () => {
+    tab.count(css(".playing")) == 0 and tab.count(css(".advised, #verdict")) > 0
+  })
+}
+
+pub fn follow_coach_to(tab: BrowserTab, chore: Str) {
+  var presses = 0
+  while tab.name_of(css(".advised")) != chore {
+    expect tab.count(css("#verdict")) == 0 and presses < 25
+    follow_coach(tab)
+    presses += 1
+  }
 }

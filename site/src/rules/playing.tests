@@ -1,9 +1,10 @@
 // Helpers for tests that play with a whole world.
 import random { Rng }
+import ./advice { advise, breeze_limit, hindrance }
 import ./air { Breeze }
 import ./body { Place, tick_seconds }
 import ./harvest { Lot }
-import ./moves { Move }
+import ./moves { Chore, Move, plan }
 import ./stock { Kind }
 import ./tray { home }
 import ./vector { xy }
@@ -59,4 +60,32 @@ pub fn wild_grip(edit rng: Rng) -> Grip {
     2 => :stone(rng.between(-5, 700))
     else => :tray(point)
   }
+}
+
+// Does a chore as its button would, and waits until all is at rest.
+pub fn do_chore(edit world: World, chore: Chore, breeze: Breeze = 5) {
+  match chore {
+    :fill => world.begin_filling()
+    :bag => world.begin_bagging()
+    else =>
+      play(edit world, plan(chore, world) else panic("it has nothing to work on"), breeze: breeze)
+  }
+
+  while world.is_pouring() { world.tick(:nothing, breeze) }
+  deadline = world.seconds + 6.0
+  while not world.is_at_rest() {
+    hold(edit world, :nothing, 0.1, breeze: breeze)
+    expect world.seconds < deadline
+  }
+}
+
+// Takes one piece of advice, and moves the breeze no further than the coach asks.
+pub fn follow_advice(edit world: World, edit breeze: Breeze) {
+  :next(chore) = advise(world) else panic("there's no advice to follow")
+  if chore == :toss {
+    breeze = min(breeze, breeze_limit(world) else 10)
+    while hindrance(world, breeze) is :still_air | :faint_breeze { breeze += 1 }
+  }
+
+  do_chore(edit world, chore, breeze: breeze)
 }

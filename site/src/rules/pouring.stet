@@ -3,7 +3,7 @@ part of world
 
 pub type Refusal = no_basket | no_room | nothing_to_bag | too_dirty
 
-const most_before_filling = 100
+pub const most_before_filling = 100
 
 // In thousandths.
 const least_purity = 950
@@ -16,6 +16,8 @@ pub fn World.is_bagging(self) -> Bool { @pour?.vessel == :sack }
 pub fn World.has_come_down(self) -> Bool {
   not @is_pouring() and not @bodies.any(body => body.place is :air | :scoop)
 }
+
+pub fn World.is_at_rest(self) -> Bool { @heap.is_at_rest() and @has_come_down() }
 
 pub fn World.next_basket(self) -> Vessel? {
   if @count(:first_basket).total() > 0 { return :first_basket }

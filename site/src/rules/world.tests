@@ -124,3 +124,12 @@ test "a tray that's lifted ever so slowly takes its grain with it" {
   expect world.count(:tray).kernels == 3
   expect world.bodies.all(body => is_in_bowl(body.position, world.tray.position))
 }
+
+// The same world, with its first few pieces lying on the ground.
+pub fn with_spilled(take world: World, count: Int, position: Vector) -> World {
+  for index in 0..count {
+    world.bodies[index] = Body { ..world.bodies[index], place: :ground, position }
+  }
+
+  world
+}
