@@ -99,6 +99,7 @@ b {
   .shares { margin: 0.25rem 0 }
   ul { grid-area: 1 / 2 / 3; gap: 0 }
   #lot, #sack { grid-area: 3 / 1 / 4 / 3; margin-top: 2px }
+  #lot { justify-self: start }
   #sack { justify-self: end; padding: 0; border: 0; font-size: inherit }
   canvas { width: 17px; height: 13px }
 }

@@ -6,7 +6,7 @@ import ../picture/layers { layer_of }
 import ./air { Breeze }
 import ./body { Body, tick_seconds }
 import ./moves { Move, plan }
-import ./playing { wild_grip }
+import ./playing { tray_of, wild_grip }
 import ./tray { Tray, home }
 import ./vector { Vector, xy }
 import ./world { Grip, World }
@@ -110,6 +110,13 @@ test "all through a spill and a pour, what's counted is what lies in the tray" {
   onlooker.spill_and_gather(8.0)
   onlooker.hold(:nothing, 6.0)
   expect onlooker.world.count(:tray).total() == 635
+}
+
+test "all through a basket's pour, what's counted is what lies in the tray" {
+  var onlooker = Onlooker { world: tray_of(each(1, 2), [(:kernel, 100)], waiting: [:sweepings]) }
+  onlooker.world.begin_filling()
+  onlooker.hold(:nothing, 5.0, breeze: 10)
+  expect onlooker.world.count(:tray).total() == 660
 }
 
 test "all through a pour into a tray that's waved about, what's counted is what lies in it" {

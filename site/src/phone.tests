@@ -1,0 +1,112 @@
+import test_tabs { BrowserTab, css, wait }
+import ./picture/camera { close_up }
+import ./rules/playing { carry, tray_of }
+import ./rules/pour { mouth_half_width }
+import ./rules/tray { home }
+import ./rules/vector { Vector, xy }
+import ./visiting { expect_new_harvest, floor, follow_coach_to, open_page, wait_for_rest }
+
+fn expect_all_on_screen(tab: BrowserTab, width: Int, height: Int) {
+  boxes = tab.bounding_boxes(css(".chores button, #lot, #sack, #purity"))
+  off_screen = boxes.count(box => {
+    box.x < 0.0 or box.y < 0.0 or box.x + box.width > F64(width) or box.y + box.height > F64(height)
+  })
+
+  expect (width, height, boxes.size, off_screen) == (width, height, 10, 0)
+  expect not tab.overflows_horizontally(css("html"))
+}
+
+// The lot's name shares a row with the sack's figures, and no button's word may be cut off.
+fn expect_words_to_fit(tab: BrowserTab) {
+  lot = tab.bounding_box(css("#lot"))
+  expect not lot.overlaps(tab.bounding_box(css("#sack")))
+  buttons = tab.bounding_boxes(css(".chores button"))
+  for index, word in tab.bounding_boxes(css(".chores button > span:not(.waiting)")) {
+    button = buttons[index]
+    expect button.x <= word.x and word.x + word.width <= button.x + button.width
+    expect button.width >= 36.0 and button.height >= 36.0
+  }
+}
+
+// Whether golden grain is drawn somewhere along a level line of the close-up.
+fn shows_grain(tab: BrowserTab, from: Vector, pixels: Int) -> Bool {
+  stage = tab.bounding_box(floor())
+  start = close_up(xy(stage.width, stage.height), home.x).to_screen(from)
+  List
+    .filled_by(pixels / 2, i => tab.color_at(floor(), start.x + 2.0 * F64(i), start.y))
+    .any(color => color.a > 240 and color.r > 220 and color.b < 90)
+}
+
+test "a whole harvest can be got in on a phone, with both pours in the close-up" with test_tabs {
+  set_time_limit(15m)
+  tab = open_page()
+  tab.resize(390, 800)
+  wait(200ms)
+  for lot in ["Good wheat", "Sweepings", "Thin grain"] {
+    follow_coach_to(tab, "Bag")
+    expect tab.texts(css("#lot")) == [lot] and tab.attribute("Close up", "aria-pressed") == "true"
+    expect not shows_grain(tab, xy(160.0, 103.0), 30)
+    tab.click("Bag")
+    wait(1500ms)
+    if lot != "Thin grain" { expect shows_grain(tab, xy(160.0, 103.0), 30) }
+    expect_all_on_screen(tab, 390, 800)
+    wait_for_rest(tab)
+    if lot == "Thin grain" { break }
+    expect not shows_grain(tab, xy(280.0, 195.0), 140)
+    tab.click("Fill")
+    wait(1500ms)
+    if lot == "Good wheat" { expect shows_grain(tab, xy(280.0, 195.0), 140) }
+    wait_for_rest(tab)
+  }
+
+  expect tab.texts(css("#verdict > *, #sack b"))
+    == ["1,000 kernels, 100.0% pure", "Not a kernel lost", "1,000 of 1,000 kernels, 100.0% pure"]
+
+  // The sack's figures are now at their longest.
+  for (width, height) in [(320, 568), (390, 800), (568, 320), (667, 375), (844, 390), (932, 430)] {
+    tab.resize(width, height)
+    wait(200ms)
+    expect_all_on_screen(tab, width, height)
+    expect_words_to_fit(tab)
+    panel = tab.bounding_box(css("section"))
+    expect not tab.bounding_boxes(css("#verdict > *")).any(box => box.overlaps(panel))
+  }
+
+  tab.resize(700, 500)
+  tab.click("New harvest")
+  expect_new_harvest(tab)
+}
+
+// The close-up lets the tray get 90 from its middle.
+test "wherever the tray is, all that's poured is in the close-up, upright or sideways" {
+  set_time_limit(120s)
+  x = each(260.0, 1140.0)
+  var world = tray_of(1, [(:kernel, 400)], waiting: [:sweepings])
+  carry(edit world, x)
+  cameras = [xy(390.0, 650.0), xy(844.0, 286.0)].flat_map(size => {
+    [-90.0, 90.0].map(lag => close_up(size, x + lag))
+  })
+
+  for is_bagging in [true, false] {
+    if is_bagging { world.begin_bagging() } else { world.begin_filling() }
+    while world.pour is some(pour) {
+      var seen =
+        world.bodies.filter(body => body.place is :tray | :stream).map(body => body.position)
+      if 0.7 < pour.seconds < 2.8 {
+        pose = pour.vessel.pose(pour, world.tray)
+        for side in [-mouth_half_width, mouth_half_width] {
+          seen.extend(
+            [xy(side, 0.0), xy(side, -pour.vessel.depth)].map(spot => pose.point_at(spot))
+          )
+        }
+      }
+
+      for camera in cameras {
+        pixels = seen.map(spot => camera.to_screen(spot))
+        expect pixels.all(at => 0.0 < at.x < camera.size.x and 0.0 < at.y < camera.size.y)
+      }
+
+      world.tick(:nothing, 10)
+    }
+  }
+}
