@@ -45,3 +45,8 @@
   #verdict { top: 10rem }
   #verdict p { font-size: 0.85rem }
 }
+
+/* On its side, a phone has the purity beside the title, and little room above the fan's labels. */
+@media (min-width: 560px) and (max-height: 520px) {
+  #verdict { top: 7rem }
+}

@@ -112,7 +112,7 @@ small {
   button { gap: 0; padding-block: 0.1rem }
 }
 
-@media (max-width: 640px) {
+@media (max-width: 559px), (max-width: 640px) and (min-height: 521px) {
   .breeze {
     display: flex;
     width: 100%;

@@ -7,12 +7,12 @@ import ./rules/vector { Vector, xy }
 import ./visiting { expect_new_harvest, floor, follow_coach_to, open_page, wait_for_rest }
 
 fn expect_all_on_screen(tab: BrowserTab, width: Int, height: Int) {
-  boxes = tab.bounding_boxes(css(".chores button, #lot, #sack, #purity"))
+  boxes = tab.bounding_boxes(css(".chores button, #lot, #sack, #purity, .breeze"))
   off_screen = boxes.count(box => {
     box.x < 0.0 or box.y < 0.0 or box.x + box.width > F64(width) or box.y + box.height > F64(height)
   })
 
-  expect (width, height, boxes.size, off_screen) == (width, height, 10, 0)
+  expect (width, height, boxes.size, off_screen) == (width, height, 11, 0)
   expect not tab.overflows_horizontally(css("html"))
 }
 
@@ -68,8 +68,8 @@ test "a whole harvest can be got in on a phone, with both pours in the close-up"
     wait(200ms)
     expect_all_on_screen(tab, width, height)
     expect_words_to_fit(tab)
-    panel = tab.bounding_box(css("section"))
-    expect not tab.bounding_boxes(css("#verdict > *")).any(box => box.overlaps(panel))
+    verdict = tab.bounding_box(css("#verdict"))
+    expect not tab.bounding_boxes(css("section, #fan span")).any(box => box.overlaps(verdict))
   }
 
   tab.resize(700, 500)
