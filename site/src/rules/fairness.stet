@@ -16,6 +16,7 @@ pub fn flies_alike(
   proved require 0 <= i < first.bodies.size and 0 <= j < second.bodies.size
   proved require first.bodies[i].place == :air
   proved require identical(first.bodies[i], second.bodies[j]) and same_surroundings(first, second)
+  proved require first.allows(grip) and second.allows(grip)
   claim result
 
   first.tick(grip, breeze)
@@ -36,7 +37,7 @@ pub fn ignores_kinds(
   grip: Grip,
   breeze: Breeze,
 ) -> ProofOnly<Bool> {
-  proved require same_but_for_kinds(first, second)
+  proved require same_but_for_kinds(first, second) and first.allows(grip)
   proved require if grip is :mitt(_) { agree_on(:coated, first, second) }
   proved require if grip is :stone(_) { agree_on(:stone, first, second) }
   claim result
@@ -46,6 +47,17 @@ pub fn ignores_kinds(
   one.move_surroundings(grip, breeze)
   other.move_surroundings(grip, breeze)
   prove same_but_for_kinds(one, other)
+  if one.pour is some(pour) and pour.vessel == :sack {
+    one.go_on_bagging(pour)
+    other.go_on_bagging(pour)
+    prove same_but_for_kinds(one, other)
+    first.tick(grip, breeze)
+    second.tick(grip, breeze)
+    prove identical(first, one)
+    prove identical(second, other)
+    return proof_only(same_but_for_kinds(first, second))
+  }
+
   if grip is :mitt(_) and one.mitt.is_on_heap(one.bodies) {
     spec size = one.bodies.size
     spec before = one
@@ -87,6 +99,7 @@ spec fn same_but_for_kinds(a: World, b: World) -> Bool {
     and identical(a.heap, b.heap)
     and identical(a.mitt, b.mitt)
     and identical(a.scoop, b.scoop)
+    and identical(a.pour, b.pour)
 }
 
 spec fn agree_on(kind: Kind, a: World, b: World) -> Bool {

@@ -25,10 +25,20 @@ fn Pour.nearness(self) -> F64 {
   share * share * (3.0 - 2.0 * share)
 }
 
-pub fn Pour.is_over(self, bodies: [Body]) -> Bool {
-  @seconds >= pour_seconds and not bodies.any(body => {
-    if @vessel == :sack { body.place is :tray | :stream } else { body.place == @vessel.place }
-  })
+// The pour a tick later, or none if it's over. It's never over with a piece still to go.
+pub fn Pour.after_tick(self, bodies: [Body]) -> Pour? {
+  claim if result is some(later) {
+    later.vessel == @vessel
+  } else {
+    every body in bodies { not @has_yet_to_move(body) }
+  }
+
+  if @seconds >= pour_seconds and not bodies.any(body => @has_yet_to_move(body)) { return none }
+  Pour { ..self, seconds: @seconds + tick_seconds }
+}
+
+fn Pour.has_yet_to_move(self, body: Body) -> Bool {
+  if @vessel == :sack { body.place is :tray | :stream } else { body.place == @vessel.place }
 }
 
 // A vessel stands at the back of the floor, and so looks larger when it's brought forward.
@@ -64,9 +74,9 @@ const empty_after_seconds = 2.6
 
 // Lets the basket's pieces go, in order, for the tray to catch.
 pub fn Pour.empty_basket(self, tray: Tray, edit bodies: [Body]) {
+  claim every i, was in old bodies { same_build(bodies[i], was) }
   claim every i, was in old bodies {
-    identical(bodies[i], was)
-      or (was.place == @vessel.place and bodies[i].place == :air and same_build(bodies[i], was))
+    identical(bodies[i], was) or (was.place == @vessel.place and bodies[i].place == :air)
   }
 
   lip = @lip(tray)

@@ -59,15 +59,39 @@ pub fn World.begin_bagging(edit self) {
   @pour = Pour { vessel: :sack }
 }
 
-fn World.go_on_pouring(edit self) {
-  var pour = @pour else return
-  pour.seconds += tick_seconds
-  if pour.vessel == :sack {
-    pour.empty_tray(edit @tray, edit @bodies)
-    @heap = Heap()
-  } else {
-    pour.empty_basket(@tray, edit @bodies)
+// Plays out the bagging of a tray. The page never calls this, but it ticks in just this way, and
+// the breeze may be anything at each tick.
+pub fn bags_exactly(take world: World, breezes: [Breeze]) -> ProofOnly<Bool> {
+  proved require world.has_come_down()
+  claim result
+
+  before = copy world
+  world.begin_bagging() catch _ { return proof_only(identical(world, before)) }
+  for breeze in breezes {
+    invariant world.is_bagging() and identical(world.stock, before.stock)
+    invariant every i, was in before.bodies {
+      is_bound_for_sack(world.bodies[i]) == is_bound_for_sack(was)
+    }
+
+    world.tick(:nothing, breeze)
+    if not world.is_pouring() { return proof_only(has_bagged(before, world)) }
   }
 
-  @pour = if pour.is_over(@bodies) { none } else { pour }
+  proof_only(true)
+}
+
+spec fn has_bagged(before: World, after: World) -> Bool {
+  identical(after.stock, before.stock) and every i, was in before.bodies {
+    (after.bodies[i].place == :sack) == (was.place is :tray | :sack)
+      and after.bodies[i].place != :tray
+  }
+}
+
+// The heap rides with the tray and isn't jostled, and nothing else is on the move.
+fn World.go_on_bagging(edit self, pour: Pour) {
+  proved require pour.vessel == :sack and @is_bagging()
+
+  pour.empty_tray(edit @tray, edit @bodies)
+  @heap = Heap()
+  @pour = pour.after_tick(@bodies)
 }

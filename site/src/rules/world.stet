@@ -42,6 +42,10 @@ pub type World {
   pub readonly blown: F64 = 0.0,
 }
   claim @bodies.size == @stock.kinds.size
+  // Nothing can drop into a tray that's being bagged, and no piece is ever left in the stream.
+  claim every body in @bodies {
+    if @pour?.vessel == :sack { body.place is not :air | :scoop } else { body.place != :stream }
+  }
 
 pub fn World.new(seed: Int) -> World {
   var rng = random.new(seed)
@@ -161,6 +165,29 @@ pub fn World.tick(edit self, grip: Grip, breeze: Breeze) {
     }
   }
 
+  // What's in the sack is there for good, and a basket is only touched by its own pour.
+  claim every i, was in old @bodies {
+    is_stored = was.place is :sack | :first_basket | :second_basket
+    if was.place == :sack or (is_stored and (old @pour)?.vessel.place != was.place) {
+      identical(@bodies[i], was) and @stock.kinds[i] == (old @stock).kinds[i]
+    }
+  }
+
+  claim every i in old @bodies.size..@bodies.size { @bodies[i].place is :tray | :air }
+
+  // While the tray is bagged, its pieces can go nowhere but toward the sack, and no other can join
+  // them. That doesn't end until they're all in.
+  claim every i, was in old @bodies {
+    if old @is_bagging() { is_bound_for_sack(@bodies[i]) == is_bound_for_sack(was) }
+  }
+
+  claim every body in @bodies {
+    if old @is_bagging() and not @is_bagging() and is_bound_for_sack(body) { body.place == :sack }
+  }
+
+  // A tick can end a pour, but never begins one.
+  claim @pour is none or @pour?.vessel == (old @pour)?.vessel
+
   // The tray's count doesn't lag behind a piece that comes in or goes out.
   claim every body in @bodies {
     if body.place == :air { not @tray.catches(body) }
@@ -174,6 +201,11 @@ pub fn World.tick(edit self, grip: Grip, breeze: Breeze) {
   claim if @heap.is_at_rest() { identical(@tray.position, old @tray.position) }
 
   @move_surroundings(grip, breeze)
+  if @pour is some(pour) and pour.vessel == :sack {
+    @go_on_bagging(pour)
+    return
+  }
+
   if grip is :mitt(_) and @mitt.is_on_heap(@bodies) { @rub() }
   if grip is :stone(index) { @pick_out(index) }
   if grip is :scoop(spot) {
@@ -182,19 +214,60 @@ pub fn World.tick(edit self, grip: Grip, breeze: Breeze) {
     @scoop.finish(@tray, edit @bodies)
   }
 
+  move_pieces(edit @bodies, edit @heap, @tray, @air, @pour)
+  if @pour is some(pour) { @pour = pour.after_tick(@bodies) }
+}
+
+fn move_pieces(edit bodies: [Body], edit heap: Heap, tray: Tray, air: Air, pour: Pour?) {
+  proved require pour?.vessel != :sack
+  claim every i, was in old bodies { same_build(bodies[i], was) }
+  claim weight_of(bodies) == weight_of(old bodies)
+  claim every i, was in old bodies {
+    now = bodies[i]
+    if was.place == :air {
+      identical(now, after_catch(flown(was, air), tray))
+        and (now.place == :air
+          or (now.place == :tray and tray.catches(now))
+          or (now.place == :ground and now.position.y == 0.0))
+    } else if was.place == :tray {
+      now.place == :tray or (now.place == :air and tray.lets_out(now))
+    } else if was.place is :first_basket | :second_basket and pour?.vessel.place == was.place {
+      identical(now, was) or now.place == :air or (now.place == :tray and tray.catches(now))
+    } else {
+      identical(now, was)
+    }
+  }
+
+  claim every body in bodies {
+    if body.place == :air { not tray.catches(body) }
+  }
+
+  claim every body in bodies {
+    if body.place == :tray { not tray.has_lost(body) }
+  }
+
+  claim if heap.is_at_rest() { not tray.is_moving() }
+
   // In this order, a piece that leaves the tray or comes into it still takes just one step.
-  fly_all(edit @bodies, @air)
-  if not @is_bagging() { @heap.tick(edit @bodies, @tray) }
-  @go_on_pouring()
-  catch_all(edit @bodies, @tray)
+  fly_all(edit bodies, air)
+  heap.tick(edit bodies, tray)
+  if pour is some(filling) { filling.empty_basket(tray, edit bodies) }
+  catch_all(edit bodies, tray)
 }
 
 // Nothing can be held during a pour.
 pub spec fn World.allows(self, grip: Grip) -> Bool { grip == :nothing or not @is_pouring() }
 
+spec fn is_bound_for_sack(body: Body) -> Bool { body.place is :tray | :stream | :sack }
+
 spec fn weight_of(bodies: [Body]) -> Int { bodies.sum(body => body.milligrams) }
 
 fn World.move_surroundings(edit self, grip: Grip, breeze: Breeze) {
+  claim identical(@stock, old @stock) and identical(@bodies, old @bodies)
+  claim identical(@heap, old @heap)
+    and identical(@scoop, old @scoop)
+    and identical(@pour, old @pour)
+
   @seconds += tick_seconds
   @blown += @air.wind * tick_seconds
   if not @is_bagging() {
@@ -264,6 +337,7 @@ spec fn World.is_loose_stone(self, index: Int) -> Bool {
 }
 
 fn World.pick_out(edit self, index: Int) {
+  proved require not @is_pouring()
   claim identical(self, World { ..old self, bodies: @bodies })
   claim every i, was in old @bodies {
     is_picked = i == index and (old self).is_loose_stone(i)
