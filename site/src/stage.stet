@@ -63,7 +63,7 @@ fn follow(event: PointerEvent) {
     grab(event.id, start)
   }
 
-  session.drag_to(point)
+  if @holder == event.id { session.drag_to(point) }
 }
 
 fn lift(pointer: Int) {

@@ -40,13 +40,14 @@ pub fn target_at(world: World, point: Vector, slack: F64) -> Target? {
   if is_on_floor(point) { :ground } else { none }
 }
 
-// The chore that a tap here asks for, if it's on a basket or the sack.
+// The chore that a tap here asks for, if it's on a basket or the sack. Bagging is for good, so a
+// tap on the ground beside the sack gets no slack. The sack is tried first, as it passes in front.
 pub fn tapped_at(world: World, point: Vector, slack: F64) -> Chore? {
   if target_at(world, point, slack) is some(:stone(_)) { return none }
-  for vessel in Vessel.all {
+  for vessel in Vessel.all.reversed() {
     pose = vessel.pose(world.pour, world.tray)
     offset = (point - pose.point_at(xy(0.0, -vessel.depth / 2.0))) / pose.size
-    if offset.x.abs() < mouth_half_width + 5.0 and offset.y.abs() < vessel.depth / 2.0 + slack {
+    if offset.x.abs() < mouth_half_width + 5.0 and offset.y.abs() < vessel.depth / 2.0 + 5.0 {
       return if vessel == :sack { :bag } else { :fill }
     }
   }

@@ -1,5 +1,5 @@
 import ./body { Body }
-import ./playing { hold, let_fall, play, positions_of }
+import ./playing { hold, let_fall, play, positions_of, tray_of }
 import ./scoop { Scoop }
 import ./tray { home }
 import ./vector { xy }
@@ -88,4 +88,16 @@ test "however the pointer moves, the scoop takes the ground that it was down on,
 
     if not swept.any(stroke => reaches(stroke, x, 42.0)) { expect bodies[index] == piece }
   }
+}
+
+test "a tap on a vessel asks for its chore, and one on the ground just in front of it doesn't" {
+  var world = tray_of(1, [(:kernel, 5)])
+  taps = [xy(78.0, 30.0), xy(78.0, 10.0), xy(166.0, 65.0), xy(248.0, 65.0), xy(248.0, 25.0)]
+  expect taps.map(point => tapped_at(world, point, 45.0))
+    == [some(Chore.bag), none, some(Chore.fill), some(Chore.fill), none]
+
+  // The sack is in front of a basket while it's being filled.
+  world.begin_bagging()
+  hold(edit world, :nothing, 1.0)
+  expect tapped_at(world, xy(180.0, 55.0), 12.0) == :bag
 }
