@@ -33,22 +33,23 @@ It's written in Stet, whose pages are experimental. It has been tried only in Ch
 
 - Nothing is saved. A reload gives a new harvest with no warning.
 - The keyboard has no keys for choosing a strip of the fan or carrying the tray. It can still finish a harvest, and gather the whole floor.
+- The tray can hold the whole harvest at once, but grit is slow to sift out of so deep a heap. With all three lots scooped in together, it takes about a hundred jiggles.
 
 ## The rules
 
-The proofs of how pieces behave are about `World.tick`, for every grip and breeze. That's the only way that the page changes a world, short of dealing a new harvest, so a second way would need the same claims. They're proved of the source, and don't cover what's drawn, or a tick that panics.
+The proofs of how pieces behave are about `World.tick`, for every grip and breeze. That's the only way that the page moves or changes a piece, short of dealing a new harvest, so a second way would need the same claims. Beginning a pour is proved to change no piece. They're proved of the source, and don't cover what's drawn, or a tick that panics.
 
 **Rubbing a coated kernel yields one kernel and one husk, and nothing else creates or destroys a piece.**
 - Proved: at any time, each coat that has gone is one more kernel and one more husk, and the numbers of grit and stones are as they began.
 - Proved: no piece is made unless the mitt is held against the heap. The kernels that are freed then are exactly the coated ones that it presses and wears through. Each loses its coat's weight and thickness, and each new piece is a husk, with a husk's weight and size. Every other piece keeps its kind, weight and size, wherever it is, and the total weight never changes.
 - Only tested: how far the mitt reaches, how much rubbing wears a coat through, and that a mitt at rest frees nothing. The proofs take the code's word for "against the heap", "presses" and "wears through".
 
-**Where each piece lands follows from its own weight, size and motion.**
+**Where each piece lands follows from its own weight, size and motion, and never from its lot.** Once a piece has left its basket, nothing records its lot. Even the drawing and the coach know a thin kernel by its weight.
 - Proved: under the same breeze and the same moves of the tray, a piece in the air flies the same whatever its kind, and whatever other pieces there are.
-- Proved: giving the pieces other kinds changes nothing about how any of them moves, in the tray and the scoop too. The exceptions are which are coated while the mitt is held, and which are stones while one is picked.
+- Proved: giving the pieces other kinds changes nothing about how any of them moves, in the tray and the scoop too. The exceptions are which are coated while the mitt is held, which are stones while one is picked, and whether Bag accepts the tray.
 - Proved: a piece lands only at ground level, and lies just as it landed until the scoop is down on its strip, which then takes it.
 - The compiler checks that a tick asks for no random numbers. Chance only mixes a new harvest.
-- Only tested: the law of flight itself. Lighter, larger and harder-thrown pieces drift further, a stronger breeze carries them further, and the fan is graded. It's also only tested that jiggling sorts by size whatever the weights, and that everything comes down on the floor and can be poured back.
+- Only tested: the law of flight itself. Lighter, larger and harder-thrown pieces drift further, a stronger breeze carries them further, and the fan is graded. A gale carries thin kernels over the rim, and the weave holds them. It's also only tested that jiggling sorts by size whatever the weights, and that everything comes down on the floor and can be poured back.
 
 **A lifted scoop never gains a piece, and drops none until it's let go.** It's down at any height where a press takes it up. Above that it follows the pointer, and once it's put down it gathers from there on.
 - Proved: in a tick with the scoop held above the floor, it holds the same pieces before and after. At any height, a piece leaves it only once it's no longer held.
@@ -56,23 +57,33 @@ The proofs of how pieces behave are about `World.tick`, for every grip and breez
 
 **Every press of a chore is played once, in order, or answered by a notice, unless a hand or a new harvest has cancelled it.** Up to three chores wait behind the one that's playing, and their buttons say so. A further press is refused. A chore works on what's there when its turn comes, and if that's nothing, it says so and the next goes on. Taking hold of anything drops all that wait, and so does a new harvest. A key that's held down counts as one press, and one that's pressed during a drag waits until that's over.
 - Proved: the queue gives chores back once each, in the order that they joined. It refuses one exactly when three are waiting, and is then unchanged.
-- Proved: a press that the queue refuses, and a chore that has nothing to work on, each call for a notice.
+- Proved: a press that the queue refuses, a chore that has nothing to work on, and a pour that's refused each call for a notice.
 - Only tested: that each press reaches the queue, that what comes out of it is played, what cancels it, and that the notices and the waiting chores are shown.
 
 **The purity shown is an exact count of the tray.**
 - Proved: each count is the number of pieces of that kind that are marked as in the tray. Purity is the bare kernels' share of those, rounded down to 0.1%. It's 100% exactly when the tray has kernels and nothing else.
 - Proved: a piece from outside gains that mark only when the tray catches it, and in that very tick. No piece that has gone over the rim or out of the top ends a tick with the mark. A heap is left at rest only while the tray stays where it is.
 - Proved: a piece loses the mark only when it has gone over the rim or out of the top, is small enough for the weave, or is the stone that's picked.
-- Only tested: that the code's idea of "catches" and "gone" fits the tray's shape. onlooker.tests follows every piece by its position, and checks its mark after every tick of tosses, jiggles, picks, rubs, pours and wild play. It also checks that below the rim, a piece that isn't counted is drawn behind the tray, unless it's a stone that's being flicked out.
+- Only tested: that the code's idea of "catches" and "gone" fits the tray's shape. onlooker.tests follows every piece by its position, and checks its mark after every tick of tosses, jiggles, picks, rubs, pours into the tray and wild play. It also checks that below the rim, a piece that isn't counted is drawn behind the tray, unless it's a stone that's being flicked out.
 - Only tested: that the page prints these figures, which are read back at every frame of a toss, a jiggle and a pour.
 
 **The sack gains exactly what the tray held, and only at 95% or better.** Nothing else enters or leaves it, and its figures are an exact count.
+- Proved: Bag begins exactly when the tray has pieces, and at least 95 in 100 of them are bare kernels. No tick begins a pour by itself.
+- Proved: when that pour ends, the sack has just the pieces that it had and those that were in the tray, and the tray has none, whatever the breeze did meanwhile.
+- Proved: a piece enters the sack at no other time, and once there it never moves or changes. The sack is counted, and its purity reckoned, by the same proved code as the tray's.
+- Only tested: that the pour does end, and that the page prints the sack's figures, which are read back at every frame of one.
 
 **Every piece is in exactly one place, even during a pour.** When its turn comes, Fill or Bag waits until nothing is in the air or the scoop, and only then judges the tray. Until then, a hand cancels it. A pour spills nothing and ends within four seconds, and nothing can be taken hold of meanwhile.
+- Each piece has one mark that says where it is, so it can't be in two places or in none. The proofs about rubbing cover the whole harvest, pours included.
+- Proved: the page judges the tray only when nothing is in the air or the scoop, and nothing is held during a pour.
+- Proved: Fill begins exactly when a basket has something, and the tray has at most 100 pieces. A basket's pieces are untouched except by its own pour.
+- Only tested: the order of the baskets, which notice each refusal gets, that a basket empties into the tray and spills nothing, the four seconds, and that Count's rows add up.
 
 **The verdict shows while all is at rest, the baskets and the tray are empty, and the sack isn't.** It's "Not a kernel lost" for all 1,000 at 100%, which is where following the coach leads.
+- Proved: there's a verdict at just those times, its figures are the sack's, and it's perfect exactly when the sack has 1,000 bare kernels and nothing else. The proof takes the code's word for "at rest".
+- Only tested: its words, and that following the coach gets there.
 
-The gestures, the advice, the labels and the drawing are only tested, including one whole game through the page. The sound's switch and the heap's loudness are tested, but nobody has listened to it. No rule is left to a check at run time, though some indexes and sums are.
+The gestures, the advice, the labels and the drawing are only tested, including three whole harvests through the page, one of them on a phone. The sound's switch and the heap's loudness are tested, but nobody has listened to it. No rule is left to a check at run time, though some indexes and sums are.
 
 ## What the brief left open
 
@@ -80,14 +91,20 @@ The gestures, the advice, the labels and the drawing are only tested, including 
 - The only way into the tray is down through its mouth. A piece that comes from beside or below it passes by, and isn't counted. Grit stops counting once it has found a gap, which it can from a few layers up, and a stone once it's flicked.
 - Grit leaves through the weave and stones by hand, since the wind takes neither.
 - A smaller heap needs a stronger breeze, from 3 for a full tray to 8 for a handful. Below that, the coach says to turn it up.
+- With thin grain in the tray, the coach names a limit before every toss. That's 4, or what a smaller heap needs if that's more.
+- The coach has spilled grain scooped up before a clean tray is bagged, unless the tray has over 400 kernels.
+- The baskets and the sack stand upwind, and come to the tray to pour. They're cut away to show how full they are, with a sample of the mix and not every piece.
+- The stream from the tray to the sack is led there, and doesn't feel the wind. Count has it under "Air or scoop". A basket lets its pieces go inside the tray's mouth.
+- A Fill or Bag that's waiting for everything to come down has its turn, so three more chores can wait behind it. The lot's name changes as its pour begins.
+- Only a tap on a basket or the sack presses its button. A drag that starts there scoops, as it would anywhere on the ground.
 - The Scoop button takes the patch with the most grain. If none is spilled, it takes the thickest patch of anything.
 - When the whole floor is shown, the fan's marks and labels have a strip to themselves, in front of the resting scoop and of anywhere a piece can land.
 - A notice is never shown twice. If it's called for while it's showing, its five seconds start again. On an upright phone, notices go in the sky.
-- New harvest resets everything, even during a pour. Once work has begun it asks first, unless "Not a kernel lost" is showing.
+- New harvest resets everything, the breeze included, even during a pour. It leaves Sound and Close up as they are. Once work has begun it asks first, unless "Not a kernel lost" is showing.
 - The physics is for watching, and isn't a measurement. Gravity is gentle, pieces in the air don't collide, and the heap is one flat slice. A slice lacks most of a real heap's gaps, so small pieces are helped down past larger ones while it's shaken.
 
 ## The code
 
-site/src/rules has the world, with no vars or views. Start at world.stet, whose tick has most of the claims. Those that compare two worlds are in fairness.stet. site/src/picture draws it, and the files in site/src are the page, whose state is in session.stet.
+site/src/rules has the world, with no vars or views. Start at world.stet, whose tick has most of the claims. Those that compare two worlds are in fairness.stet, and those about a whole pour are in pouring.stet. site/src/picture draws it, and the files in site/src are the page, whose state is in session.stet.
 
 The page uses Stet's look, icons, dialog, toasts, shortcuts and data_table. It leaves out tooltips, since each control has its words or an accessible name, and a phone has no hover. It leaves out extra/zoomable, since a drag here moves the tray and mustn't pan the picture.

@@ -14,6 +14,9 @@ pub fn World.is_bagging(self) -> Bool { @pour?.vessel == :sack }
 
 // Whether nothing is on its way anywhere, so that the tray can be judged.
 pub fn World.has_come_down(self) -> Bool {
+  claim result
+    == (@pour is none and every body in @bodies { body.place is not :air | :scoop | :stream })
+
   not @is_pouring() and not @bodies.any(body => body.place is :air | :scoop)
 }
 
