@@ -28,13 +28,17 @@ fn expect_words_to_fit(tab: BrowserTab) {
   }
 }
 
-// Whether golden grain is drawn somewhere along a level line of the close-up.
+// Whether golden grain is drawn in a level band of the close-up. One line would cross only a few
+// pieces of a stream, and most of the sweepings aren't kernels.
 fn shows_grain(tab: BrowserTab, from: Vector, pixels: Int) -> Bool {
   stage = tab.bounding_box(floor())
-  start = close_up(xy(stage.width, stage.height), home.x).to_screen(from)
-  List
-    .filled_by(pixels / 2, i => tab.color_at(floor(), start.x + 2.0 * F64(i), start.y))
-    .any(color => color.a > 240 and color.r > 220 and color.b < 90)
+  camera = close_up(xy(stage.width, stage.height), home.x)
+  [-12.0, -6.0, 0.0, 6.0, 12.0].any(rise => {
+    start = camera.to_screen(from + xy(0.0, rise))
+    List
+      .filled_by(pixels / 2, i => tab.color_at(floor(), start.x + 2.0 * F64(i), start.y))
+      .any(color => color.a > 240 and color.r > 220 and color.b < 90)
+  })
 }
 
 test "a whole harvest can be got in on a phone, with both pours in the close-up" with test_tabs {
