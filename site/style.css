@@ -86,6 +86,10 @@ dialog h2 {
   }
 }
 
+@media (max-height: 340px) {
+  main > footer { gap: 0.2rem; padding-block: 0.1rem }
+}
+
 /* Here the purity goes under the title, as in purity.css, and needs sky to lie on. */
 @media (max-width: 559px), (max-width: 640px) and (min-height: 521px) {
   main { grid-template-rows: minmax(20rem, 1fr) auto }
