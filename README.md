@@ -20,7 +20,9 @@ The harvest is three lots. The first starts in the tray, and the others wait in 
 | Fill | Tap a basket | F | The next lot is poured in, if the tray has at most 100 pieces |
 | Bag | Tap the sack | B | The whole tray goes into the sack for good, if it's at least 95% pure |
 
-Each chore has a button too, and a line above the buttons says what to try next. A slider sets the breeze. **Count** shows where every piece is, and **Close up**, which is how a phone starts, zooms in on the tray. There, a part of the fan that's out of the picture has a label with an arrow, and pressing that shows the whole floor.
+Each chore has a button too, and a line above the buttons says what to try next. A slider sets the breeze, and shows it as a number and a word. **Count** shows where every piece is, on one screen of an upright phone too, and **Close up**, which is how a phone starts, zooms in on the tray. There, a part of the fan that's out of the picture has a label with an arrow, and pressing that shows the whole floor.
+
+The browser keeps the harvest, so a reload or a later visit carries on where you left off, with no button and no question.
 
 It's written in Stet, whose pages are experimental. It has been tried only in Chromium.
 
@@ -31,7 +33,6 @@ It's written in Stet, whose pages are experimental. It has been tried only in Ch
 
 ## Limits
 
-- Nothing is saved. A reload gives a new harvest with no warning.
 - The keyboard has no keys for choosing a strip of the fan or carrying the tray. It can still finish a harvest, and gather the whole floor.
 - The tray can hold the whole harvest at once, but grit is slow to sift out of so deep a heap. With all three lots scooped in together, it takes about a hundred jiggles.
 
@@ -82,6 +83,12 @@ The proofs of how pieces behave are about `World.tick`, for every grip and breez
 **The verdict shows while all is at rest, the baskets and the tray are empty, and the sack isn't.** It's "Not a kernel lost" for all 1,000 at 100%, which is where following the coach leads.
 - Proved: there's a verdict at just those times, its figures are the sack's, and it's perfect exactly when the sack has 1,000 bare kernels and nothing else. The proof takes the code's word for "at rest".
 - Only tested: its words, and that following the coach gets there.
+
+**After a reload, a piece that was at rest is the same piece, lying in the same spot.** The tray's place, the lot, the breeze, any verdict and whether New harvest asks are the same too. No chore is playing or waiting, and nothing is held. Close up and Sound start afresh.
+
+**Keeping the harvest never makes a chore stutter.**
+
+**Each tab goes on by itself, and a reload gives the harvest that was worked on last.** New harvest replaces what's kept. If that can't be read, a new harvest starts, with the notice "The last harvest couldn't be opened." If the browser can't keep anything, the page plays on and says nothing.
 
 The gestures, the advice, the labels and the drawing are only tested, including three whole harvests through the page, one of them on a phone. The sound's switch and the heap's loudness are tested, but nobody has listened to it. No rule is left to a check at run time, though some indexes and sums are.
 
