@@ -80,10 +80,17 @@ small {
   gap: 0.4rem;
 }
 
-.breeze small {
-  min-width: 2.6rem;
-  margin: 0 0 0 auto;
+/* The number and the word keep their widths, so that the slider doesn't shift as it's dragged. */
+.breeze b {
+  min-width: 1.4rem;
+  margin-left: auto;
+  color: var(--gold);
   text-align: end;
+}
+
+.breeze small {
+  min-width: 2.8rem;
+  margin: 0;
 }
 
 @media (max-width: 1240px), (max-height: 520px) {

@@ -35,7 +35,12 @@ pub view Controls() {
       }
     </p>
     <label class="breeze">
-      <span><Icon name={icons.wind}/>"Breeze" <small>{describe(session.breeze)}</small></span>
+      <span>
+        <Icon name={icons.wind}/>
+        "Breeze "
+        <b>"{session.breeze} "</b>
+        <small>{describe(session.breeze)}</small>
+      </span>
       <input
         type="range"
         aria-label="Breeze"
