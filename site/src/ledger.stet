@@ -50,7 +50,7 @@ pub view Ledger(world: World, on.close) {
       "You've rubbed off {world.stock.rubbed.with_noun("coat", "coats")}. "
       "Each leaves one kernel and one husk, and nothing else changes the totals."
     </p>
-    <data_table.Table table={@table} label="Pieces"/>
+    <div class="ledger"><data_table.Table table={@table} label="Pieces" cards={false}/></div>
     <button on.click={on.close()}>"Close"</button>
   </dialog.Dialog>
 }

@@ -28,6 +28,40 @@ fn expect_words_to_fit(tab: BrowserTab) {
   }
 }
 
+// Count has 5 rows of 7 figures, each with its kind beside it and its place above it.
+fn expect_count_to_fit(tab: BrowserTab, width: Int, height: Int) {
+  tab.resize(width, height)
+  wait(200ms)
+  tab.click("Count")
+  wait(300ms)
+  expect tab.texts(css("thead th"))
+    == ["Piece", "Tray", "Air or scoop", "Ground", "Baskets", "Sack", "In all", "At the start"]
+  (headings, cells) = (tab.bounding_boxes(css("thead th")), tab.bounding_boxes(css("tbody tr > *")))
+  expect cells.size == 40
+  for index, cell in cells {
+    expect cell.x == headings[index % 8].x and cell.y == cells[index / 8 * 8].y
+  }
+
+  dialog = tab.bounding_box(css("dialog"))
+  expect dialog.y >= 0.0 and dialog.y + dialog.height <= F64(height)
+  expect dialog.x >= 0.0 and dialog.x + dialog.width <= F64(width)
+  for box in headings + cells + [tab.bounding_box("Close")] {
+    expect dialog.x <= box.x and box.x + box.width <= dialog.x + dialog.width
+    expect dialog.y <= box.y and box.y + box.height <= dialog.y + dialog.height
+  }
+
+  expect not tab.overflows_horizontally(css(".ledger > *"))
+  tab.click("Close")
+}
+
+test "on an upright phone, all of Count and its Close are on the screen together" with test_tabs {
+  set_time_limit(120s)
+  tab = open_page()
+  for (width, height) in [(320, 568), (360, 740), (390, 800), (430, 900), (641, 900)] {
+    expect_count_to_fit(tab, width, height)
+  }
+}
+
 // Whether golden grain is drawn in a level band of the close-up. One line would cross only a few
 // pieces of a stream, and most of the sweepings aren't kernels.
 fn shows_grain(tab: BrowserTab, from: Vector, pixels: Int) -> Bool {
@@ -76,6 +110,8 @@ test "a whole harvest can be got in on a phone, with both pours in the close-up"
     expect not tab.bounding_boxes(css("section, #fan span")).any(box => box.overlaps(verdict))
   }
 
+  expect_count_to_fit(tab, 320, 568)
+  expect_count_to_fit(tab, 390, 800)
   tab.resize(700, 500)
   tab.click("New harvest")
   expect_new_harvest(tab)
