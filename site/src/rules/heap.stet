@@ -1,4 +1,5 @@
 // How the pieces in the tray press on each other and on the weave, and sort themselves by size.
+import bytes { Bytes }
 import ./body { Body, gravity, same_build, tick_seconds }
 import ./contacts { Contact, are_in_tray, find_contacts, is_in_tray }
 import ./flight { take_off }
@@ -26,6 +27,8 @@ pub type Heap {
   // How fast the pieces are sliding over each other, on average.
   pub readonly stir: F64 = 0.0,
 }
+
+pub Heap is Bytes
 
 pub fn Heap.new() -> Heap { Heap {} }
 

@@ -62,6 +62,21 @@ pub fn World.begin_bagging(edit self) {
   @pour = Pour { vessel: :sack }
 }
 
+// A pour can't be left half done, so one that a reload cuts into is played out at once.
+pub fn World.finish_pour(edit self, breeze: Breeze) {
+  claim not @is_pouring() and identical(@stock, old @stock)
+  claim if not old @is_pouring() { identical(self, old self) }
+  claim every i, was in old @bodies {
+    if was.place is :ground | :sack { identical(@bodies[i], was) }
+  }
+
+  claim every i, was in old @bodies {
+    if old @is_bagging() { (@bodies[i].place == :sack) == is_bound_for_sack(was) }
+  }
+
+  while @is_pouring() { @tick(:nothing, breeze) }
+}
+
 // Plays out the bagging of a tray. The page never calls this, but it ticks in just this way, and
 // the breeze may be anything at each tick.
 pub fn bags_exactly(take world: World, breezes: [Breeze]) -> ProofOnly<Bool> {

@@ -1,4 +1,5 @@
 // What each piece is. Nothing outside this file can add a piece, remove one or change its kind.
+import bytes { Bytes }
 
 pub table Kind | plural: Str {
   kernel       | "Kernels"
@@ -21,6 +22,8 @@ pub type Stock {
   claim how_many(@kinds, :coated) == how_many(@dealt, :coated) - @rubbed
   claim how_many(@kinds, :grit) == how_many(@dealt, :grit)
   claim how_many(@kinds, :stone) == how_many(@dealt, :stone)
+
+pub Stock is Bytes
 
 spec fn how_many(kinds: [Kind], wanted: Kind) -> Int { kinds.count(kind => kind == wanted) }
 

@@ -1,4 +1,5 @@
 // The whole threshing floor, and how it moves on from one tick to the next.
+import bytes { Bytes }
 import random { Rng }
 import ./air { Air, Breeze, wind_speed }
 import ./body { Body, Place, same_build, tick_seconds }
@@ -46,6 +47,8 @@ pub type World {
   claim every body in @bodies {
     if @pour?.vessel == :sack { body.place is not :air | :scoop } else { body.place != :stream }
   }
+
+pub World is Bytes
 
 pub fn World.new(seed: Int) -> World {
   var rng = random.new(seed)

@@ -1,0 +1,46 @@
+// What's kept of a harvest from one visit to the next, and the text that it's kept as.
+import bytes { Bytes }
+import codec
+import crc { crc32 }
+import ./air { Breeze }
+import ./world { World }
+
+pub data Kept { world: World, breeze: Breeze, has_begun: Bool }
+
+Kept is Bytes
+
+// A damaged number would still read as a number, so the text begins with a checksum.
+pub fn Kept.written(self) -> Text {
+  encoded = bytes.encode(self)
+  "{crc32(0, encoded)} {codec.base64(encoded)}"
+}
+
+fn read_kept(text: Str) -> Kept? {
+  (checksum, some(rest)) = text.cut(' ') else return none
+  encoded = try codec.from_base64(rest)
+  if checksum != "{crc32(0, encoded)}" { return none }
+  bytes.try_decode<Kept>(encoded)
+}
+
+// The harvest to carry on with, or none if the text can't be read.
+pub fn reopen(text: Str) -> Kept? {
+  var kept = try read_kept(text)
+  kept.world.finish_pour(kept.breeze)
+  kept
+}
+
+pub proof fn comes_back(kept: Kept) {
+  spec found = reopen(kept.written())
+  claim found is some(back)
+    and back.breeze == kept.breeze
+    and back.has_begun == kept.has_begun
+    and identical(back.world.stock, kept.world.stock)
+    and not back.world.is_pouring()
+
+  claim if not kept.world.is_pouring() { identical(found, some(kept)) }
+
+  // Even in the middle of a pour, a reload can't cost the sack a kernel, or disturb the fan.
+  claim found is some(back) and every i, was in kept.world.bodies {
+    if was.place is :ground | :sack { identical(back.world.bodies[i], was) }
+  }
+}
