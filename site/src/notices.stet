@@ -1,4 +1,4 @@
-// The notices that answer a press which can't be played.
+// The notices that answer a press which can't be played, or a harvest which can't be opened.
 import widgets/toasts
 
 pub table Notice | words: Str {
@@ -10,6 +10,7 @@ pub table Notice | words: Str {
   no_room        | "There's no room in the tray."
   nothing_to_bag | "There's nothing in the tray to bag."
   too_dirty      | "The miller takes nothing under 95% pure."
+  unreadable     | "The last harvest couldn't be opened."
 }
 
 var times_given = Map<Notice, Int>()

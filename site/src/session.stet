@@ -1,9 +1,12 @@
 // The world that's on the page, and what's being done to it.
+import browser
+import ./keeping
 import ./notices { Notice }
 import ./rules/advice { advise }
 import ./rules/air { Breeze }
 import ./rules/body { tick_seconds }
 import ./rules/dragging { Drag, Target }
+import ./rules/kept { Kept }
 import ./rules/moves { Chore, Move, plan }
 import ./rules/queue { Queue }
 import ./rules/vector { Vector }
@@ -14,14 +17,17 @@ const first_breeze = 5
 
 data Playing { chore: Chore, move: Move, since: F64 }
 
-pub var world = new_world()
-pub var breeze: Breeze = first_breeze
+pub var world = keeping.found?.world else new_world()
+pub var breeze: Breeze = keeping.found?.breeze else first_breeze
 pub var last_chore: Chore? = none
 pub var waiting = Queue()
 
-var has_begun = false
+var has_begun = keeping.found?.has_begun else false
 var drag: Drag? = none
 var playing: Playing? = none
+
+// Whether the harvest has yet to be kept at rest, since it was dealt or last worked on.
+var needs_keeping = not (keeping.found?.world.is_at_rest() else false)
 
 // The world moves in whole ticks, so that it's the same at any frame rate. This is the time left
 // over.
@@ -50,10 +56,15 @@ pub fn start_over() {
   @drag = none
   @playing = none
   @waiting = Queue()
+  @needs_keeping = true
+  keeping.forget()
   notices.clear()
 }
 
-pub fn set_breeze(strength: Breeze) { @breeze = strength }
+pub fn set_breeze(strength: Breeze) {
+  @breeze = strength
+  @needs_keeping = true
+}
 
 // A move that's cut short throws grain everywhere, so a chore waits for those before it.
 pub fn ask_for(wanted: Chore) {
@@ -87,6 +98,23 @@ pub fn advance(seconds: F64) {
     @world.tick(grip, @breeze)
     start_next_chore()
   }
+
+  if @needs_keeping and is_idle() { keep() }
+}
+
+fn is_idle() -> Bool { @playing is none and @drag is none and @world.is_at_rest() }
+
+// This takes about as long as a frame, so it waits until the page is idle or out of sight.
+fn keep() {
+  keeping.keep(Kept { world: @world, breeze: @breeze, has_begun: @has_begun })
+  @needs_keeping = not is_idle()
+}
+
+// A phone may throw away a hidden page without another word.
+task keep_on_leaving {
+  document.on_visibilitychange(_ => if @needs_keeping and not Window.is_visible() { keep() })
+  window.on_pagehide(_ => if @needs_keeping { keep() })
+  await until false
 }
 
 // If the hands are free, they take up the first waiting chore that has something to work on.
@@ -108,6 +136,7 @@ fn start_next_chore() {
 
 fn note_work(done: Chore?) {
   @has_begun = true
+  @needs_keeping = true
   @last_chore = done
 }
 

@@ -22,6 +22,12 @@ pub fn open_small_page() -> BrowserTab {
   tab
 }
 
+pub fn reload(tab: BrowserTab) {
+  tab.reload()
+  tab.set_frame_rate(10)
+  wait(200ms)
+}
+
 // The count that the panel shows for one kind.
 pub fn shown(tab: BrowserTab, kind: Kind) -> Int {
   tab.texts(css("#counts b"))[Int(kind)].to_int() else panic("a count is a number")

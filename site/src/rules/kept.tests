@@ -1,7 +1,6 @@
 import random
-import ./body { tick_seconds }
-import ./moves { Chore, plan }
-import ./playing { do_chore, hold, let_fall, tray_of, wild_grip }
+import ./moves { plan }
+import ./playing { hold, tray_of, wild_grip }
 
 fn kept_as(world: World) -> Kept { Kept { world, breeze: 7, has_begun: true } }
 

@@ -1,0 +1,191 @@
+import test_tabs { BrowserTab, css, open_blank_tab, wait }
+import ./rules/vector { xy }
+import ./visiting {
+  counted, expect_new_harvest, floor, is_drawn, on_screen, open_small_page, point, reload, shown,
+  wait_for_rest,
+}
+
+with test_tabs
+
+const unreadable = "The last harvest couldn't be opened."
+const question = "Start a new harvest?"
+
+fn toss(tab: BrowserTab) {
+  tab.click("Toss")
+  wait(2s)
+  wait_for_rest(tab)
+}
+
+// The colors along a line through the heap of a tray whose middle is at `x`.
+fn heap_colors(tab: BrowserTab, x: F64) -> List<Text> {
+  start = on_screen(tab, xy(x - 80.0, 140.0))
+  List.filled_by(24, i => {
+    color = tab.color_at(floor(), start.x + 3.0 * F64(i), start.y)
+    "{color.r} {color.g} {color.b}"
+  })
+}
+
+test "a first visit and its reload show the same new harvest, with no notice and no question" {
+  set_time_limit(240s)
+  tab = open_small_page()
+  colors = heap_colors(tab, 400.0)
+  expect_new_harvest(tab)
+  expect tab.count(css(".toast")) == 0
+  reload(tab)
+  expect_new_harvest(tab)
+  expect tab.count(css(".toast")) == 0 and heap_colors(tab, 400.0) == colors
+  tab.click("New harvest")
+  wait(200ms)
+  expect not tab.is_visible(question) and heap_colors(tab, 400.0) != colors
+}
+
+test "a tray that was tossed and carried is just so when the page is opened again" {
+  set_time_limit(240s)
+  first = open_small_page()
+  toss(first)
+
+  // Lower down, the press would take a stone that the toss has uncovered.
+  point(first, 400.0, 205.0)
+  first.pointer_down()
+  for step in 1..=10 {
+    point(first, 400.0 + 30.0 * F64(step), 205.0)
+    wait(200ms)
+  }
+
+  first.pointer_up()
+  wait(1s)
+  wait_for_rest(first)
+  wait(1s)
+  (rows, colors) = (counted(first), heap_colors(first, 700.0))
+  first.close()
+
+  tab = open_small_page()
+  expect is_drawn(tab, xy(700.0, 150.0)) and not is_drawn(tab, xy(400.0, 150.0))
+  expect counted(tab) == rows and heap_colors(tab, 700.0) == colors
+  tab.click("New harvest")
+  expect tab.is_visible(question)
+  tab.click("Cancel")
+  expect counted(tab) == rows
+  reload(tab)
+  expect counted(tab) == rows and heap_colors(tab, 700.0) == colors
+}
+
+test "a harvest that can't be read gives way to a new one, which is then kept" {
+  set_time_limit(240s)
+  tab = open_small_page()
+  for key in tab.stored_keys(:local) { tab.store(:local, key, "hello") }
+  reload(tab)
+  expect tab.is_visible(unreadable)
+  expect_new_harvest(tab)
+  toss(tab)
+  rows = counted(tab)
+  reload(tab)
+  expect counted(tab) == rows and shown(tab, :husk) < 140 and tab.count(css(".toast")) == 0
+}
+
+test "in a browser whose storage is full, a toss and a jiggle play as usual" {
+  set_time_limit(240s)
+  tab = open_blank_tab()
+  tab.resize(700, 500)
+  tab.set_storage_full(true)
+  tab.visit("/")
+  tab.set_frame_rate(10)
+  toss(tab)
+  tab.click("Jiggle")
+  wait(4s)
+  expect shown(tab, :husk) < 140 and shown(tab, :grit) < 50 and tab.count(css(".toast")) == 0
+  reload(tab)
+  expect_new_harvest(tab)
+  expect tab.count(css(".toast")) == 0
+}
+
+test "New harvest replaces what's kept, even if there's no room to keep the new one" {
+  set_time_limit(240s)
+  tab = open_small_page()
+  tab.type("Breeze", "8")
+  toss(tab)
+  tab.set_storage_full(each(false, true))
+  tab.click("New harvest")
+  tab.click("Start over")
+  reload(tab)
+  expect_new_harvest(tab)
+  expect tab.value("Breeze") == "5" and tab.count(css(".toast")) == 0
+  tab.click("New harvest")
+  expect not tab.is_visible(question)
+}
+
+test "the breeze is kept without being work to lose, and Close up and Sound start afresh" {
+  set_time_limit(240s)
+  tab = open_small_page()
+  tab.click("Close up")
+  tab.click("Sound")
+  tab.type("Breeze", "9")
+  reload(tab)
+  expect tab.value("Breeze") == "9" and tab.count(css("[aria-pressed=true]")) == 0
+  tab.click("New harvest")
+  expect not tab.is_visible(question)
+}
+
+test "nothing is written while chores play or the tray is held, but only once all is at rest" {
+  set_time_limit(240s)
+  tab = open_small_page()
+  before = tab.stored(:local, harvest_key)
+  for key in ["t", "j"] { tab.press(key) }
+  for frame in 0..50 {
+    if frame == 30 { tab.type("Breeze", "6") }
+    wait(100ms)
+    expect tab.count(css(".playing")) == 1 and tab.stored(:local, harvest_key) == before
+  }
+
+  point(tab, 400.0, 205.0)
+  tab.pointer_down()
+  wait(6s)
+  expect tab.stored(:local, harvest_key) == before
+  tab.pointer_up()
+  wait(1s)
+  expect tab.stored(:local, harvest_key) != before
+}
+
+test "a reload in the middle of a toss loses no piece, and drops the chores" {
+  set_time_limit(240s)
+  tab = open_small_page()
+  for key in ["j", "t", "r", "r"] { tab.press(key) }
+  wait(4100ms)
+  expect tab.texts(css("#purity")) == ["Empty"] and tab.count(css(".waiting")) == 1
+  reload(tab)
+  expect tab.count(css(".playing, .waiting")) == 0
+  wait_for_rest(tab)
+  (grit, rows) = (shown(tab, :grit), counted(tab))
+  expect grit < 50 and rows[3] == "Grit {grit} 0 {60 - grit} 170 0 230 230"
+  expect shown(tab, :kernel) > 340 and rows[1].ends_with(" 160 160")
+
+  // What has come down since is kept too, and doesn't fall a second time.
+  reload(tab)
+  expect counted(tab) == rows and tab.count(css(".advised")) == 1
+}
+
+test "a page that's hidden with its scoop in hand is kept, and the scoop is let go" {
+  set_time_limit(240s)
+  first = open_small_page()
+  first.click("Jiggle")
+  wait(3100ms)
+  point(first, 400.0, 0.0)
+  first.pointer_down()
+  wait(1s)
+  [in_tray, in_scoop, ..] = counted_grit(first) else panic("a row has seven figures")
+  expect in_scoop > 0
+  first.hide()
+
+  tab = open_small_page()
+  expect counted_grit(tab)[..2] == [in_tray, in_scoop] and tab.count(css(".holding")) == 0
+  wait_for_rest(tab)
+  expect counted_grit(tab)[..2] == [in_tray + in_scoop, 0]
+}
+
+// This uses the keyboard, since the pointer may be in use.
+fn counted_grit(tab: BrowserTab) -> List<Int> {
+  tab.press_in("Count", "enter")
+  row = tab.texts(css("tbody tr"))[3]
+  tab.press("escape")
+  row.words().list().filter_map(word => word.to_int())
+}
