@@ -189,3 +189,43 @@ fn counted_grit(tab: BrowserTab) -> List<Int> {
   tab.press("escape")
   row.words().list().filter_map(word => word.to_int())
 }
+
+test "two tabs go on by themselves, and reloading the idle one gives the other's harvest" {
+  set_time_limit(240s)
+  (first, second) = (open_small_page(), open_small_page())
+  toss(first)
+  expect_new_harvest(second)
+
+  // Neither a refused chore nor looking away is work.
+  second.click("Bag")
+  second.hide()
+  second.show()
+  reload(second)
+  expect shown(first, :husk) < 140 and counted(second) == counted(first)
+}
+
+test "a toss that ends later, or whose tab is closed later, doesn't replace newer work" {
+  set_time_limit(240s)
+  (first, second) = (open_small_page(), open_small_page())
+  first.click("Toss")
+  wait(1100ms)
+  second.type("Breeze", "9")
+  wait(200ms)
+  if each(false, true) { wait_for_rest(first) }
+  first.close()
+  reload(second)
+  expect second.value("Breeze") == "9"
+  expect_new_harvest(second)
+}
+
+test "a tab that has given way is kept again once it's worked on" {
+  set_time_limit(240s)
+  (first, second) = (open_small_page(), open_small_page())
+  first.type("Breeze", "2")
+  second.click("Jiggle")
+  wait(1s)
+  first.type("Breeze", "3")
+  reload(second)
+  reload(second)
+  expect second.value("Breeze") == "3" and shown(second, :grit) == 60
+}

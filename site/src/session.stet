@@ -56,14 +56,14 @@ pub fn start_over() {
   @drag = none
   @playing = none
   @waiting = Queue()
-  @needs_keeping = true
   keeping.forget()
+  note_change()
   notices.clear()
 }
 
 pub fn set_breeze(strength: Breeze) {
   @breeze = strength
-  @needs_keeping = true
+  note_change()
 }
 
 // A move that's cut short throws grain everywhere, so a chore waits for those before it.
@@ -136,8 +136,13 @@ fn start_next_chore() {
 
 fn note_work(done: Chore?) {
   @has_begun = true
-  @needs_keeping = true
   @last_chore = done
+  note_change()
+}
+
+fn note_change() {
+  @needs_keeping = true
+  keeping.take_turn()
 }
 
 // Fill and Bag hold their turn until everything has come down, and only then judge the tray.
