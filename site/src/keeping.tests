@@ -1,8 +1,8 @@
-import test_tabs { BrowserTab, css, open_blank_tab, wait }
+import test_tabs { BrowserTab, TestColor, css, open_blank_tab, wait }
 import ./rules/vector { xy }
 import ./visiting {
-  counted, expect_new_harvest, floor, is_drawn, on_screen, open_small_page, point, reload, shown,
-  wait_for_rest,
+  counted, expect_new_harvest, floor, follow_coach, follow_coach_to, is_drawn, on_screen,
+  open_small_page, point, reload, shown, wait_for_rest,
 }
 
 with test_tabs
@@ -17,12 +17,9 @@ fn toss(tab: BrowserTab) {
 }
 
 // The colors along a line through the heap of a tray whose middle is at `x`.
-fn heap_colors(tab: BrowserTab, x: F64) -> List<Text> {
+fn heap_colors(tab: BrowserTab, x: F64) -> List<TestColor> {
   start = on_screen(tab, xy(x - 80.0, 140.0))
-  List.filled_by(24, i => {
-    color = tab.color_at(floor(), start.x + 3.0 * F64(i), start.y)
-    "{color.r} {color.g} {color.b}"
-  })
+  List.filled_by(24, i => tab.color_at(floor(), start.x + 3.0 * F64(i), start.y))
 }
 
 test "a first visit and its reload show the same new harvest, with no notice and no question" {
@@ -228,4 +225,60 @@ test "a tab that has given way is kept again once it's worked on" {
   reload(second)
   reload(second)
   expect second.value("Breeze") == "3" and shown(second, :grit) == 60
+}
+
+// Only a plump kernel is this golden.
+fn is_golden(color: TestColor) -> Bool { color.r > 220 and color.b < 90 }
+
+test "a whole harvest is got in, with a reload at each lot, during a pour and at the verdict" {
+  set_time_limit(15m)
+  tab = open_small_page()
+  expect heap_colors(tab, 400.0).any(is_golden)
+  follow_coach_to(tab, "Fill")
+  follow_coach(tab)
+  tab.type("Breeze", "7")
+  marks = tab.bounding_boxes(css("#fan i"))
+  reload(tab)
+  expect tab.texts(css("#lot, #purity, #sack b"))
+    == ["Sweepings", "32.1% pure", "400 kernels, 100.0% pure"]
+  expect tab.value("Breeze") == "7"
+  expect tab.texts(css("#fan span")) == ["5 stones", "60 grit", "210 husks"]
+  expect marks.size == 3 and tab.bounding_boxes(css("#fan i")) == marks
+  tab.click("Count")
+  expect tab.texts(css("tbody tr"))[0] == "Kernels 180 0 0 300 400 880 840"
+  expect tab.has_text(css("#rubbed"), "rubbed off 40 coats")
+  tab.click("Close")
+
+  follow_coach_to(tab, "Bag")
+  for key in ["b", "f"] { tab.press(key) }
+  wait(1500ms)
+  expect tab.name_of(css(".playing")) == "Bag" and 0 < shown(tab, :kernel) < 300
+  reload(tab)
+  expect tab.count(css(".playing, .waiting")) == 0
+  expect tab.texts(css("#lot, #purity, #sack b"))
+    == ["Sweepings", "Empty", "700 kernels, 100.0% pure"]
+
+  wait_for_rest(tab)
+  follow_coach(tab)
+  tab.type("Breeze", "5")
+  colors = heap_colors(tab, 400.0)
+  reload(tab)
+  expect tab.texts(css("#lot")) == ["Thin grain"]
+  expect heap_colors(tab, 400.0) == colors and not colors.any(is_golden)
+  expect tab.has_text(css("#coach"), "Turn the breeze down to 4 or less")
+  expect tab.texts(css(".breeze b, .breeze small")) == ["5", "Steady"]
+  tab.type("Breeze", "4")
+  expect tab.texts(css(".breeze b, .breeze small")) == ["4", "Steady"]
+
+  follow_coach_to(tab, "Bag")
+  follow_coach(tab)
+  verdict: List<Text> = ["Not a kernel lost", "1,000 of 1,000 kernels, 100.0% pure"]
+  expect tab.texts(css("#verdict > *")) == verdict
+  reload(tab)
+  expect tab.texts(css("#verdict > *")) == verdict
+  tab.click("New harvest")
+  expect not tab.is_visible(question)
+  reload(tab)
+  expect_new_harvest(tab)
+  expect tab.value("Breeze") == "5"
 }
