@@ -91,6 +91,8 @@ pub fn let_go() {
 }
 
 pub fn advance(seconds: F64) {
+  claim before keeping.keep(_) { last is_idle() returned true }
+
   @spare_seconds += seconds
   while @spare_seconds >= tick_seconds {
     @spare_seconds -= tick_seconds

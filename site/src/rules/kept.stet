@@ -22,25 +22,31 @@ fn read_kept(text: Str) -> Kept? {
   bytes.try_decode<Kept>(encoded)
 }
 
+pub proof fn reads_back(kept: Kept) {
+  claim read_kept(kept.written()) is some(found) and identical(found, kept)
+}
+
 // The harvest to carry on with, or none if the text can't be read.
 pub fn reopen(text: Str) -> Kept? {
+  claim if read_kept(text) is some(kept) {
+    result is some(back) and carries_on(kept, back)
+  } else {
+    result is none
+  }
+
   var kept = try read_kept(text)
   kept.world.finish_pour(kept.breeze)
   kept
 }
 
-pub proof fn comes_back(kept: Kept) {
-  spec found = reopen(kept.written())
-  claim found is some(back)
+// Only a pour makes any difference. Even that can't cost the sack a kernel, or disturb the fan.
+spec fn carries_on(kept: Kept, back: Kept) -> Bool {
+  (kept.world.is_pouring() or identical(back, kept))
+    and not back.world.is_pouring()
     and back.breeze == kept.breeze
     and back.has_begun == kept.has_begun
     and identical(back.world.stock, kept.world.stock)
-    and not back.world.is_pouring()
-
-  claim if not kept.world.is_pouring() { identical(found, some(kept)) }
-
-  // Even in the middle of a pour, a reload can't cost the sack a kernel, or disturb the fan.
-  claim found is some(back) and every i, was in kept.world.bodies {
-    if was.place is :ground | :sack { identical(back.world.bodies[i], was) }
-  }
+    and every i, was in kept.world.bodies {
+      if was.place is :ground | :sack { identical(back.world.bodies[i], was) }
+    }
 }

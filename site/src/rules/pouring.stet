@@ -74,7 +74,17 @@ pub fn World.finish_pour(edit self, breeze: Breeze) {
     if old @is_bagging() { (@bodies[i].place == :sack) == is_bound_for_sack(was) }
   }
 
-  while @is_pouring() { @tick(:nothing, breeze) }
+  while @is_pouring() {
+    invariant if old @is_bagging() { @is_bagging() or not @is_pouring() }
+    invariant every i, was in old @bodies {
+      if old @is_bagging() {
+        (if @is_bagging() { is_bound_for_sack(@bodies[i]) } else { @bodies[i].place == :sack })
+          == is_bound_for_sack(was)
+      }
+    }
+
+    @tick(:nothing, breeze)
+  }
 }
 
 // Plays out the bagging of a tray. The page never calls this, but it ticks in just this way, and
