@@ -179,6 +179,25 @@ test "a page that's hidden with its scoop in hand is kept, and the scoop is let 
   expect counted_grit(tab)[..2] == [in_tray + in_scoop, 0]
 }
 
+test "a tray that was held high at a reload sinks back once, and is kept there" {
+  set_time_limit(240s)
+  tab = open_small_page()
+  point(tab, 400.0, 205.0)
+  tab.pointer_down()
+  for step in 1..=10 {
+    point(tab, 400.0, 205.0 + 10.0 * F64(step))
+    wait(200ms)
+  }
+
+  wait(3s)
+  expect not is_drawn(tab, xy(400.0, 140.0)) and tab.count(css(".advised")) == 1
+  reload(tab)
+  wait_for_rest(tab)
+  colors = heap_colors(tab, 400.0)
+  reload(tab)
+  expect is_drawn(tab, xy(400.0, 140.0)) and heap_colors(tab, 400.0) == colors
+}
+
 // This uses the keyboard, since the pointer may be in use.
 fn counted_grit(tab: BrowserTab) -> List<Int> {
   tab.press_in("Count", "enter")

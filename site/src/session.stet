@@ -26,8 +26,8 @@ var has_begun = keeping.found?.has_begun else false
 var drag: Drag? = none
 var playing: Playing? = none
 
-// Whether the harvest has yet to be kept at rest, since it was dealt or last worked on.
-var needs_keeping = not (keeping.found?.world.is_at_rest() else false)
+// Whether anything has changed since the harvest was last kept.
+var needs_keeping = keeping.found is none
 
 // The world moves in whole ticks, so that it's the same at any frame rate. This is the time left
 // over.
@@ -93,6 +93,7 @@ pub fn let_go() {
 pub fn advance(seconds: F64) {
   claim before keeping.keep(_) { last is_idle() returned true }
 
+  if not is_idle() { @needs_keeping = true }
   @spare_seconds += seconds
   while @spare_seconds >= tick_seconds {
     @spare_seconds -= tick_seconds
@@ -109,7 +110,7 @@ fn is_idle() -> Bool { @playing is none and @drag is none and @world.is_at_rest(
 // This takes about as long as a frame, so it waits until the page is idle or out of sight.
 fn keep() {
   keeping.keep(Kept { world: @world, breeze: @breeze, has_begun: @has_begun })
-  @needs_keeping = not is_idle()
+  @needs_keeping = false
 }
 
 // A phone may throw away a hidden page without another word.
