@@ -33,12 +33,13 @@ It's written in Stet, whose pages are experimental. It has been tried only in Ch
 
 ## Limits
 
+- A browser that crashes loses what was done since the grain was last at rest, and perhaps a minute more. One whose storage fills up comes back to the last harvest that it had room for.
 - The keyboard has no keys for choosing a strip of the fan or carrying the tray. It can still finish a harvest, and gather the whole floor.
 - The tray can hold the whole harvest at once, but grit is slow to sift out of so deep a heap. With all three lots scooped in together, it takes about a hundred jiggles.
 
 ## The rules
 
-The proofs of how pieces behave are about `World.tick`, for every grip and breeze. That's the only way that the page moves or changes a piece, short of dealing a new harvest, so a second way would need the same claims. Beginning a pour is proved to change no piece. They're proved of the source, and don't cover what's drawn, or a tick that panics.
+The proofs of how pieces behave are about `World.tick`, for every grip and breeze. That's the only way that the page moves or changes a piece, short of dealing a new harvest, so a second way would need the same claims. Beginning a pour is proved to change no piece, and a reload finishes one by ticks. They're proved of the source, and don't cover what's drawn, or a tick that panics.
 
 **Rubbing a coated kernel yields one kernel and one husk, and nothing else creates or destroys a piece.**
 - Proved: at any time, each coat that has gone is one more kernel and one more husk, and the numbers of grit and stones are as they began.
@@ -85,12 +86,18 @@ The proofs of how pieces behave are about `World.tick`, for every grip and breez
 - Only tested: its words, and that following the coach gets there.
 
 **After a reload, a piece that was at rest is the same piece, lying in the same spot.** The tray's place, the lot, the breeze, any verdict and whether New harvest asks are the same too. No chore is playing or waiting, and nothing is held. Close up and Sound start afresh.
+- Proved: the text that's written for a harvest reads back as exactly that harvest, with every piece, the tray, the breeze and whether work has begun. Opening it changes nothing, unless a pour was under way.
+- Proved: such a pour is over before the harvest is shown. It changes no piece's kind, and moves none that's on the ground or in the sack. If it was Bag, the sack then has just what it had, and what was in the tray or on its way.
+- Only tested: that the page writes the harvest that it's showing and carries on from what it reads, that a heap at rest stays so, and that damaged text is refused.
 
-**Keeping the harvest never makes a chore stutter.**
+**Keeping the harvest never makes a chore stutter.** Writing it takes a frame or two, so that waits until all is at rest, or the page is hidden or left. A chore only writes a few bytes as it begins, to say which tab is being worked on.
+- Proved: a frame writes the harvest only if the page is idle. The proof takes the code's word for "idle".
+- Only tested: that the kept harvest is untouched while chores play or the tray is held, and is written afterward.
 
 **Each tab goes on by itself, and a reload gives the harvest that was worked on last.** New harvest replaces what's kept. If that can't be read, a new harvest starts, with the notice "The last harvest couldn't be opened." If the browser can't keep anything, the page plays on and says nothing.
+- Only tested: all of this, including a tab whose toss ends after another has been worked on.
 
-The gestures, the advice, the labels and the drawing are only tested, including three whole harvests through the page, one of them on a phone. The sound's switch and the heap's loudness are tested, but nobody has listened to it. No rule is left to a check at run time, though some indexes and sums are.
+The gestures, the advice, the labels and the drawing are only tested, including four whole harvests through the page, one of them on a phone. The sound's switch and the heap's loudness are tested, but nobody has listened to it. No rule is left to a check at run time, though some indexes and sums are.
 
 ## What the brief left open
 
@@ -108,10 +115,13 @@ The gestures, the advice, the labels and the drawing are only tested, including 
 - When the whole floor is shown, the fan's marks and labels have a strip to themselves, in front of the resting scoop and of anywhere a piece can land.
 - A notice is never shown twice. If it's called for while it's showing, its five seconds start again. On an upright phone, notices go in the sky.
 - New harvest resets everything, the breeze included, even during a pour. It leaves Sound and Close up as they are. Once work has begun it asks first, unless "Not a kernel lost" is showing.
+- A reload in the middle of a chore is like letting go. What was in the air goes on falling, and a loaded scoop pours into the tray, which may then stir the heap. A pour can't be left half done, so it's finished before the page is shown.
+- A tab is worked on when a chore begins, something is taken hold of, the breeze is set, or New harvest deals. Opening it, looking at it and a chore that's refused don't count.
+- A new harvest is kept from the start, so one that replaces an unreadable harvest brings its notice only once.
 - The physics is for watching, and isn't a measurement. Gravity is gentle, pieces in the air don't collide, and the heap is one flat slice. A slice lacks most of a real heap's gaps, so small pieces are helped down past larger ones while it's shaken.
 
 ## The code
 
-site/src/rules has the world, with no vars or views. Start at world.stet, whose tick has most of the claims. Those that compare two worlds are in fairness.stet, and those about a whole pour are in pouring.stet. site/src/picture draws it, and the files in site/src are the page, whose state is in session.stet.
+site/src/rules has the world, with no vars or views. Start at world.stet, whose tick has most of the claims. Those that compare two worlds are in fairness.stet, and those about a whole pour are in pouring.stet. site/src/picture draws it, and the files in site/src are the page, whose state is in session.stet. rules/kept.stet turns a harvest into text and back, and keeping.stet stores that. The whole World is a saved type, so run `stet accept` after changing any part of it.
 
-The page uses Stet's look, icons, dialog, toasts, shortcuts and data_table. It leaves out tooltips, since each control has its words or an accessible name, and a phone has no hover. It leaves out extra/zoomable, since a drag here moves the tray and mustn't pan the picture.
+The page uses Stet's look, icons, dialog, toasts, shortcuts and data_table. It leaves out tooltips, since each control has its words or an accessible name, and a phone has no hover. It leaves out extra/zoomable, since a drag here moves the tray and mustn't pan the picture. It leaves out storage.slot, which would make every tab take up another's harvest, even in the middle of a chore.
