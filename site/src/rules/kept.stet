@@ -47,6 +47,9 @@ spec fn carries_on(kept: Kept, back: Kept) -> Bool {
     and back.has_begun == kept.has_begun
     and identical(back.world.stock, kept.world.stock)
     and every i, was in kept.world.bodies {
-      if was.place is :ground | :sack { identical(back.world.bodies[i], was) }
+      now = back.world.bodies[i]
+      is_bagged = was.place is :tray | :stream | :sack
+      (was.place is not :ground | :sack or identical(now, was))
+        and (not kept.world.is_bagging() or (now.place == :sack) == is_bagged)
     }
 }
