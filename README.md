@@ -33,22 +33,25 @@ It's written in Stet, whose pages are experimental. It has been tried only in Ch
 
 ## Limits
 
-- A browser that crashes loses what was done since the grain was last at rest, and perhaps a minute more. One whose storage fills up comes back to the last harvest that it had room for.
+- A browser that crashes loses what was done since the grain was last at rest, and can lose about two minutes before that too. One whose storage fills up comes back to the last harvest that it had room for.
 - The keyboard has no keys for choosing a strip of the fan or carrying the tray. It can still finish a harvest, and gather the whole floor.
 - The tray can hold the whole harvest at once, but grit is slow to sift out of so deep a heap. With all three lots scooped in together, it takes about a hundred jiggles.
 
 ## The rules
 
-The proofs of how pieces behave are about `World.tick`, for every grip and breeze. That's the only way that the page moves or changes a piece, short of dealing a new harvest, so a second way would need the same claims. Beginning a pour is proved to change no piece, and a reload finishes one by ticks. They're proved of the source, and don't cover what's drawn, or a tick that panics.
+The world moves in ticks, 240 to a second, and nothing else moves or changes a piece once it's dealt. The proofs hold for every tick, whatever the hands and the breeze do. These gaps are shared by all the rules:
+- It's only tested that the page shows what the proved code works out. Its figures are read back at every frame of a toss, a jiggle and a pour.
+- Where a proved line has words in quotes, such as "presses" or "at rest", the proof takes the code's word for what they mean. Only tests check that.
+- The proofs are of the source, and don't cover a tick that panics.
 
 **Rubbing a coated kernel yields one kernel and one husk, and nothing else creates or destroys a piece.**
 - Proved: at any time, each coat that has gone is one more kernel and one more husk, and the numbers of grit and stones are as they began.
-- Proved: no piece is made unless the mitt is held against the heap. The kernels that are freed then are exactly the coated ones that it presses and wears through. Each loses its coat's weight and thickness, and each new piece is a husk, with a husk's weight and size. Every other piece keeps its kind, weight and size, wherever it is, and the total weight never changes.
-- Only tested: how far the mitt reaches, how much rubbing wears a coat through, and that a mitt at rest frees nothing. The proofs take the code's word for "against the heap", "presses" and "wears through".
+- Proved: no piece is made unless the mitt is held "against the heap". The kernels that are freed then are exactly the coated ones that it "presses" and "wears through". Each loses its coat's weight and thickness, and each new piece is a husk, with a husk's weight and size. Every other piece keeps its kind, weight and size, wherever it is, and the total weight never changes.
+- Only tested: how far the mitt reaches, how much rubbing wears a coat through, and that a mitt at rest frees nothing.
 
 **Where each piece lands follows from its own weight, size and motion, and never from its lot.** Once a piece has left its basket, nothing records its lot. Even the drawing and the coach know a thin kernel by its weight.
 - Proved: under the same breeze and the same moves of the tray, a piece in the air flies the same whatever its kind, and whatever other pieces there are.
-- Proved: giving the pieces other kinds changes nothing about how any of them moves, in the tray and the scoop too. The exceptions are which are coated while the mitt is held, which are stones while one is picked, and whether Bag accepts the tray.
+- Proved: under the same moves of the hands, a piece's kind makes no difference to how anything moves, in the tray and the scoop too. The exceptions are that the mitt frees coated kernels, Pick takes stones, and Bag refuses a dirty tray.
 - Proved: a piece lands only at ground level, and lies just as it landed until the scoop is down on its strip, which then takes it.
 - The compiler checks that a tick asks for no random numbers. Chance only mixes a new harvest.
 - Only tested: the law of flight itself. Lighter, larger and harder-thrown pieces drift further, a stronger breeze carries them further, and the fan is graded. A gale carries thin kernels over the rim, and the weave holds them. It's also only tested that jiggling sorts by size whatever the weights, and that everything comes down on the floor and can be poured back.
@@ -57,45 +60,45 @@ The proofs of how pieces behave are about `World.tick`, for every grip and breez
 - Proved: in a tick with the scoop held above the floor, it holds the same pieces before and after. At any height, a piece leaves it only once it's no longer held.
 - Only tested: that the scoop follows the pointer, and pours into the tray from wherever it's let go. Generated drags check that it takes the ground that the pointer was down on, and no other. After a fast sweep, it takes a moment to catch up before it lifts.
 
-**Every press of a chore is played once, in order, or answered by a notice, unless a hand or a new harvest has cancelled it.** Up to three chores wait behind the one that's playing, and their buttons say so. A further press is refused. A chore works on what's there when its turn comes, and if that's nothing, it says so and the next goes on. Taking hold of anything drops all that wait, and so does a new harvest. A key that's held down counts as one press, and one that's pressed during a drag waits until that's over.
+**Every press of a chore is played once, in order, or answered by a notice, unless a hand or a new harvest has cancelled it.** Up to three chores wait behind the one that's playing, and their buttons say so. A further press is refused. A chore works on what's there when its turn comes. If Pick, Scoop, Fill or Bag has nothing to work on, it says so and the next goes on. Toss, Jiggle and Rub play even on an empty tray. Taking hold of anything drops all that wait, and so does a new harvest. A key that's held down counts as one press, and one that's pressed during a drag waits until that's over.
 - Proved: the queue gives chores back once each, in the order that they joined. It refuses one exactly when three are waiting, and is then unchanged.
-- Proved: a press that the queue refuses, a chore that has nothing to work on, and a pour that's refused each call for a notice.
+- Proved: the page asks for a notice when the queue refuses a press, when Pick or Scoop "finds nothing", and when Fill or Bag is refused.
 - Only tested: that each press reaches the queue, that what comes out of it is played, what cancels it, and that the notices and the waiting chores are shown.
 
 **The purity shown is an exact count of the tray.**
-- Proved: each count is the number of pieces of that kind that are marked as in the tray. Purity is the bare kernels' share of those, rounded down to 0.1%. It's 100% exactly when the tray has kernels and nothing else.
-- Proved: a piece from outside gains that mark only when the tray catches it, and in that very tick. No piece that has gone over the rim or out of the top ends a tick with the mark. A heap is left at rest only while the tray stays where it is.
-- Proved: a piece loses the mark only when it has gone over the rim or out of the top, is small enough for the weave, or is the stone that's picked.
+- Proved: each count is the number of pieces of that kind in the tray, going by a mark on each piece that says where it is. Purity is the bare kernels' share of those, rounded down to 0.1%. It's 100% exactly when the tray has kernels and nothing else.
+- Proved: a piece from outside starts to count only when the tray "catches" it, and in that very tick. One that has "gone" over the rim or out of the top stops counting at once. The tray can't move off and leave its heap hanging.
+- Proved: a piece stops counting only if it has "gone", is small enough for the weave, or is the stone that's picked.
 - Only tested: that the code's idea of "catches" and "gone" fits the tray's shape. onlooker.tests follows every piece by its position, and checks its mark after every tick of tosses, jiggles, picks, rubs, pours into the tray and wild play. It also checks that below the rim, a piece that isn't counted is drawn behind the tray, unless it's a stone that's being flicked out.
-- Only tested: that the page prints these figures, which are read back at every frame of a toss, a jiggle and a pour.
 
 **The sack gains exactly what the tray held, and only at 95% or better.** Nothing else enters or leaves it, and its figures are an exact count.
 - Proved: Bag begins exactly when the tray has pieces, and at least 95 in 100 of them are bare kernels. No tick begins a pour by itself.
 - Proved: when that pour ends, the sack has just the pieces that it had and those that were in the tray, and the tray has none, whatever the breeze did meanwhile.
 - Proved: a piece enters the sack at no other time, and once there it never moves or changes. The sack is counted, and its purity reckoned, by the same proved code as the tray's.
-- Only tested: that the pour does end, and that the page prints the sack's figures, which are read back at every frame of one.
+- Only tested: that the pour does end.
 
 **Every piece is in exactly one place, even during a pour.** When its turn comes, Fill or Bag waits until nothing is in the air or the scoop, and only then judges the tray. Until then, a hand cancels it. A pour spills nothing and ends within four seconds, and nothing can be taken hold of meanwhile.
 - Each piece has one mark that says where it is, so it can't be in two places or in none. The proofs about rubbing cover the whole harvest, pours included.
-- Proved: the page judges the tray only when nothing is in the air or the scoop, and nothing is held during a pour.
+- Proved: the page judges the tray only when nothing is in the air or the scoop. Beginning a pour changes no piece, and nothing is held during one.
 - Proved: Fill begins exactly when a basket has something, and the tray has at most 100 pieces. A basket's pieces are untouched except by its own pour.
 - Only tested: the order of the baskets, which notice each refusal gets, that a basket empties into the tray and spills nothing, the four seconds, and that Count's rows add up.
 
 **The verdict shows while all is at rest, the baskets and the tray are empty, and the sack isn't.** It's "Not a kernel lost" for all 1,000 at 100%, which is where following the coach leads.
-- Proved: there's a verdict at just those times, its figures are the sack's, and it's perfect exactly when the sack has 1,000 bare kernels and nothing else. The proof takes the code's word for "at rest".
+- Proved: there's a verdict exactly when all is "at rest", the sack has something, and every other piece is on the ground. Its figures are the sack's, and it's perfect exactly when the sack has 1,000 bare kernels and nothing else.
 - Only tested: its words, and that following the coach gets there.
 
 **After a reload, a piece that was at rest is the same piece, lying in the same spot.** The tray's place, the lot, the breeze, any verdict and whether New harvest asks are the same too. No chore is playing or waiting, and nothing is held. Close up and Sound start afresh.
 - Proved: the text that's written for a harvest reads back as exactly that harvest, with every piece, the tray, the breeze and whether work has begun. Opening it changes nothing, unless a pour was under way.
-- Proved: such a pour is over before the harvest is shown. It changes no piece's kind, and moves none that's on the ground or in the sack. If it was Bag, the sack then has just what it had, and what was in the tray or on its way.
-- Only tested: that the page writes the harvest that it's showing and carries on from what it reads, that a heap at rest stays so, and that damaged text is refused.
+- Proved: such a pour is played to its end before the harvest is shown. That changes no piece's kind, and moves none that's on the ground or in the sack. If it was Bag, the sack then has just what it had, and what was in the tray or on its way.
+- Only tested: that the page writes the harvest that it's showing and carries on from what it reads, that a heap at rest stays so, that a Fill which is cut into spills nothing, and that damaged text is refused.
 
 **Keeping the harvest never makes a chore stutter.** Writing it takes a frame or two, so that waits until all is at rest, or the page is hidden or left. A chore only writes a few bytes as it begins, to say which tab is being worked on.
-- Proved: a frame writes the harvest only if the page is idle. The proof takes the code's word for "idle".
+- Proved: as the page animates, it writes the harvest only when it's "idle".
 - Only tested: that the kept harvest is untouched while chores play or the tray is held, and is written afterward.
 
 **Each tab goes on by itself, and a reload gives the harvest that was worked on last.** New harvest replaces what's kept. If that can't be read, a new harvest starts, with the notice "The last harvest couldn't be opened." If the browser can't keep anything, the page plays on and says nothing.
 - Only tested: all of this, including a tab whose toss ends after another has been worked on.
+- Known to fail: a tab that was opened or hidden in the middle of a chore can replace newer work when it's only looked at. REVIEWS.md has the cases.
 
 The gestures, the advice, the labels and the drawing are only tested, including four whole harvests through the page, one of them on a phone. The sound's switch and the heap's loudness are tested, but nobody has listened to it. No rule is left to a check at run time, though some indexes and sums are.
 
@@ -122,6 +125,6 @@ The gestures, the advice, the labels and the drawing are only tested, including 
 
 ## The code
 
-site/src/rules has the world, with no vars or views. Start at world.stet, whose tick has most of the claims. Those that compare two worlds are in fairness.stet, and those about a whole pour are in pouring.stet. site/src/picture draws it, and the files in site/src are the page, whose state is in session.stet. rules/kept.stet turns a harvest into text and back, and keeping.stet stores that. The whole World is a saved type, so run `stet accept` after changing any part of it.
+site/src/rules has the world, with no vars or views. Start at world.stet, whose tick has most of the claims. A second way to move or change a piece would need the same ones. Those that compare two worlds are in fairness.stet, and those about a whole pour are in pouring.stet. site/src/picture draws it, and the files in site/src are the page, whose state is in session.stet. rules/kept.stet turns a harvest into text and back, and keeping.stet stores that. The whole World is a saved type, so run `stet accept` after changing any part of it.
 
 The page uses Stet's look, icons, dialog, toasts, shortcuts and data_table. It leaves out tooltips, since each control has its words or an accessible name, and a phone has no hover. It leaves out extra/zoomable, since a drag here moves the tray and mustn't pan the picture. It leaves out storage.slot, which would make every tab take up another's harvest, even in the middle of a chore.
