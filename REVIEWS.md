@@ -33,3 +33,37 @@ I saw each of these. They follow the ticket's letter or a limit in README.md, bu
 - On the rules alone, 40 harvests of wild play and 18 with the tray along the floor, each then finished by the coach in at most 70 chores. No pour spilled or took over four seconds. Every kernel was bagged, though wild play had bagged one in its coat. A tray with the whole harvest in it came to rest after each chore.
 
 Toss, Jiggle and Rub play on an empty tray with no notice. README.md said that any chore with nothing to work on is proved to give one. The ticket for that rule asked only for the notices "as now", so I took the README to be at fault.
+
+## 2027-01-08, of 9ca548d
+
+I looked where the review above didn't: touch, other window sizes, sound, chores back to back, and a browser that resets its graphics. I played the built page in Chromium, with emulated touch and no real phone. None of these bugs loses work or miscounts. The code hasn't changed, so the two above are still open.
+
+### Bugs
+
+**1. After the browser resets its graphics, the tray and the grain are invisible.**
+- Input: start Chromium with `--enable-gpu --use-angle=swiftshader --enable-unsafe-swiftshader --ignore-gpu-blocklist --enable-gpu-rasterization`, so that canvases are on the GPU. Open the page, and send the DevTools command `Browser.crashGpuProcess`. That stands in for a driver's reset, or a phone taking back memory from a hidden browser.
+- Right: the picture comes back. The browser restores the canvases, and says so with `contextrestored`.
+- Seen: the scenery, the tray, every piece, the mitt, the scoop, the baskets and the sack are gone. Only the pole, the wind, shadows and the stones' rings are drawn, on black. Toss plays unseen, and New harvest clears the sack but leaves the picture blank. A reload or pressing Close up brings it back, but nothing says so. It happened in 2 runs of 2, one with the tab showing and one with it hidden.
+
+**2. On a small sideways phone, a finger on the mitt presses New harvest.**
+- Input: on a touch screen of 568 by 320, or 667 by 331, put a finger on the middle of the mitt, at (158, 77) or (146, 78). Drag it to the heap, and scrub.
+- Right: the mitt comes off the pole and frees kernels. The coach says to do just that, and the ticket for the whole harvest says that it all has to fit a phone "upright or sideways".
+- Seen: the New harvest button lies over the mitt's cuff, and takes a touch on its middle too. All 120 of the Sweepings' coated kernels stayed coated. A tap there asks "Start a new harvest?". Only the mitt's lower end takes a touch reliably. The same drag freed over 70 kernels at each of 14 other sizes, including 640 by 360 and 667 by 375.
+
+**3. On an upright tablet, the verdict is printed over the panel's words.**
+- Input: finish a harvest in a window of 744 by 1133, or 641 by 900.
+- Right: the verdict and the panel can both be read.
+- Seen: at 744, "pure" lies on top of "Sack". At 641, the heading and the figures both run into the rows for husks and grit. The figures reach into the panel at 700 by 800 and 768 by 1024 too, and are clear at 820 by 1180.
+
+### For the owner to decide
+
+- **Count cuts off a digit at 667 by 375.** With 1,000 in the sack, "At the start" reads 84, 16 and 47, for 840, 160 and 470, until the table is swiped sideways. The ticket asks only that it fit an upright phone. Should it fit a sideways one too?
+- **A notice covers most of the tray at 568 by 320.** The rule against that was asked only for an upright phone.
+
+### Tried, and found right
+
+- New harvest during Bag, Fill, Scoop and Rub, with a chore waiting, and then a reload. Bag and Fill in Close up with the tray at each end of the floor, cut into by a reload.
+- 180 random keys, drags, breezes, resizes and reloads, starting from four stages of a harvest. Count's rows added up, and read the same after a reload. So did a tray of 1,175 pieces.
+- Enter held on Toss and on New harvest, keys with Ctrl or Alt, a second finger, and a drag that ends over a button or under a dialog.
+- Sound, measured and not listened to. It follows the breeze and a jiggle, and is silent when it's off or the tab is hidden.
+- On the rules alone, all 25 pairs of Toss, Jiggle, Rub, Pick and Scoop with no rest between. None spilled grain, though a Toss straight after Pick caught two of the five stones again. The coach finished 216 handfuls of 1 to 16 pieces in under 10 chores each, and got back every thin kernel after 18 gales.
