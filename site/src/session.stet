@@ -92,6 +92,8 @@ pub fn let_go() {
 
 pub fn advance(seconds: F64) {
   claim before keeping.keep(_) { last is_idle() returned true }
+  // Playing out what a tab already had isn't work.
+  claim keeping.take_turn never called
 
   if not is_idle() { @needs_keeping = true }
   @spare_seconds += seconds

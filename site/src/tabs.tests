@@ -1,7 +1,8 @@
 // Which tab's harvest is kept, when only one of them shows at a time.
+import random
 import test_tabs { BrowserTab, css, wait }
 import ./visiting {
-  counted, follow_coach, follow_coach_to, open_small_page, reload, shown, wait_for_rest,
+  counted, follow_coach, follow_coach_to, open_small_page, reload, shown, tap, wait_for_rest,
 }
 
 with test_tabs
@@ -92,4 +93,57 @@ test "a toss that a reload cuts into is kept once it has come down, whoever else
 
   reload(tab)
   expect tab.count(css(".advised")) == 1 and counted(tab) == rows
+}
+
+type Step = toss | jiggle | bag | set_breeze | take_hold | watch | look_away | peek
+
+// Takes any step but looking away, and says whether it was work. The first lot is too dirty to bag.
+fn take_step(tab: BrowserTab, step: Step) -> Bool {
+  has_room = tab.texts(css("#waiting")).join("").split(',').list().size < 3
+  match step {
+    :toss | :jiggle | :bag => tab.press(step.name.first_bytes(1))
+    :set_breeze => tab.type("Breeze", if tab.value("Breeze") == "6" { "4" } else { "6" })
+    :take_hold => tap(tab, 400.0, 205.0)
+    :watch | :look_away => wait(1s)
+    :peek => {
+      onlooker = open_over(tab)
+      wait(500ms)
+      onlooker.close()
+      tab.show()
+    }
+  }
+
+  step is :set_breeze | :take_hold or (step is :toss | :jiggle and has_room)
+}
+
+test "whatever is done in two tabs, the next visit has the one that was worked on last" {
+  set_time_limit(10m)
+  var rng = random.new(each(1, 2, 3, 4)), current = 1, worked_last = 0
+  first = open_small_page()
+  first.click("Toss")
+  wait(800ms)
+  tabs = [first, open_over(first)]
+  for _ in 0..12 {
+    step = Step.all[rng.below(Step.all.size)]
+    if step == :look_away or rng.chance(0.3) {
+      switch(tabs[current], tabs[1 - current])
+      current = 1 - current
+    }
+
+    if take_step(tabs[current], step) { worked_last = current }
+  }
+
+  // The other tab has the last word, if it's going to.
+  tabs[current].hide()
+  harvests = [worked_last, 1 - worked_last].map(index => {
+    tab = tabs[index]
+    tab.show()
+    wait_for_rest(tab)
+    harvest = (counted(tab), tab.value("Breeze"))
+    tab.close()
+    harvest
+  })
+
+  visit = open_small_page()
+  expect (counted(visit), visit.value("Breeze")) == harvests[0]
 }
