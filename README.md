@@ -33,7 +33,12 @@ It's written in Stet, whose pages are experimental. It has been tried only in Ch
 
 ## Limits
 
-- A browser that crashes loses what was done since the grain was last at rest, and can lose about two minutes before that too. One whose storage fills up comes back to the last harvest that it had room for.
+- Back can show an older harvest, and work there replaces the newer one.
+- New harvest doesn't ask in an untouched tab, though it replaces another tab's work.
+- A browser that's killed loses recent work: what was done since the grain was last at rest, and up to about two minutes before that.
+- Full storage gives no notice. The page comes back to the last harvest that it had room for.
+- On a sideways phone, Count may need a swipe.
+- On a sideways phone, a notice may cover the tray.
 - The keyboard has no keys for choosing a strip of the fan or carrying the tray. It can still finish a harvest, and gather the whole floor.
 - The tray can hold the whole harvest at once, but grit is slow to sift out of so deep a heap. With all three lots scooped in together, it takes about a hundred jiggles.
 
@@ -92,13 +97,13 @@ The world moves in ticks, 240 to a second, and nothing else moves or changes a p
 - Proved: such a pour is played to its end before the harvest is shown. That changes no piece's kind, and moves none that's on the ground or in the sack. If it was Bag, the sack then has just what it had, and what was in the tray or on its way.
 - Only tested: that the page writes the harvest that it's showing and carries on from what it reads, that a heap at rest stays so, that a Fill which is cut into spills nothing, and that damaged text is refused.
 
-**Keeping the harvest never makes a chore stutter.** Writing it takes a frame or two, so that waits until all is at rest, or the page is hidden or left. A chore only writes a few bytes as it begins, to say which tab is being worked on.
+**Keeping the harvest never makes a chore stutter.** Writing it takes a frame or two, so that waits until all is at rest, or the page is hidden or left. A chore only writes a few bytes as it's pressed and as it begins, to say which tab is being worked on.
 - Proved: as the page animates, it writes the harvest only when it's "idle".
 - Only tested: that the kept harvest is untouched while chores play or the tray is held, and is written afterward.
 
-**Each tab goes on by itself, and a reload gives the harvest that was worked on last.** New harvest replaces what's kept. If that can't be read, a new harvest starts, with the notice "The last harvest couldn't be opened." If the browser can't keep anything, the page plays on and says nothing.
-- Only tested: all of this, including a tab whose toss ends after another has been worked on.
-- Known to fail: a tab that was opened or hidden in the middle of a chore can replace newer work when it's only looked at. REVIEWS.md has the cases.
+**What's kept is the harvest of the tab that was worked on last, as far as that tab has got. A tab that's only opened, looked at or closed never replaces later work.** Each tab goes on by itself. A chore is work from when it's pressed, however long it waits, unless it's refused. So are taking hold of something, setting the breeze and New harvest. If what's kept can't be read, a new harvest starts, with the notice "The last harvest couldn't be opened." If the browser can't keep anything, the page plays on and says nothing.
+- Proved: nothing that the page plays out by itself takes a "turn", which is a tab's place in the order of work. A new turn comes after all that it's given. A tab "stands last" only if it has a "sure" turn that's later than all of the other tabs'.
+- Only tested: the rest, which is that work takes a turn and a refusal gives it back, and what's then written and read. Generated steps in three tabs are compared with a plain list of the work, and drawn play in two tabs goes through the page.
 
 The gestures, the advice, the labels and the drawing are only tested, including four whole harvests through the page, one of them on a phone. The sound's switch and the heap's loudness are tested, but nobody has listened to it. No rule is left to a check at run time, though some indexes and sums are.
 
@@ -119,12 +124,13 @@ The gestures, the advice, the labels and the drawing are only tested, including 
 - A notice is never shown twice. If it's called for while it's showing, its five seconds start again. On an upright phone, notices go in the sky.
 - New harvest resets everything, the breeze included, even during a pour. It leaves Sound and Close up as they are. Once work has begun it asks first, unless "Not a kernel lost" is showing.
 - A reload in the middle of a chore is like letting go. What was in the air goes on falling, and a loaded scoop pours into the tray, which may then stir the heap. A pour can't be left half done, so it's finished before the page is shown.
-- A tab is worked on when a chore begins, something is taken hold of, the breeze is set, or New harvest deals. Opening it, looking at it and a chore that's refused don't count.
+- A chore that waits makes its tab the one that's kept. If it's then refused, the tab that was worked on before has its place back, even if it has been closed. One that's dropped by a reload was never refused, so it still counts.
+- A tab that opens with grain in the air keeps it once it has come down, unless the tab that was worked on has kept anything since.
 - A new harvest is kept from the start, so one that replaces an unreadable harvest brings its notice only once.
 - The physics is for watching, and isn't a measurement. Gravity is gentle, pieces in the air don't collide, and the heap is one flat slice. A slice lacks most of a real heap's gaps, so small pieces are helped down past larger ones while it's shaken.
 
 ## The code
 
-site/src/rules has the world, with no vars or views. Start at world.stet, whose tick has most of the claims. A second way to move or change a piece would need the same ones. Those that compare two worlds are in fairness.stet, and those about a whole pour are in pouring.stet. site/src/picture draws it, and the files in site/src are the page, whose state is in session.stet. rules/kept.stet turns a harvest into text and back, and keeping.stet stores that. The whole World is a saved type, so run `stet accept` after changing any part of it.
+site/src/rules has the world, with no vars or views. Start at world.stet, whose tick has most of the claims. A second way to move or change a piece would need the same ones. Those that compare two worlds are in fairness.stet, and those about a whole pour are in pouring.stet. site/src/picture draws it, and the files in site/src are the page, whose state is in session.stet. rules/kept.stet turns a harvest into text and back, keeping.stet keeps this tab's, and keeper.stet shares the storage between tabs. The whole World is a saved type, so run `stet accept` after changing any part of it.
 
 The page uses Stet's look, icons, dialog, toasts, shortcuts and data_table. It leaves out tooltips, since each control has its words or an accessible name, and a phone has no hover. It leaves out extra/zoomable, since a drag here moves the tray and mustn't pan the picture. It leaves out storage.slot, which would make every tab take up another's harvest, even in the middle of a chore.

@@ -30,8 +30,8 @@ pub view Controls() {
       for chore in Chore.all { <ChoreButton chore={chore}/> }
     </div>
     <p id="waiting" class="sr-only" role="status">
-      if not session.waiting.chores.is_empty() {
-        "Waiting: {session.waiting.chores.map(chore => label(chore)).join(", ")}"
+      if not session.waiting.presses.is_empty() {
+        "Waiting: {session.waiting.presses.map(press => label(press.chore)).join(", ")}"
       }
     </p>
     <label class="breeze">
@@ -54,7 +54,7 @@ pub view Controls() {
 }
 
 view ChoreButton(chore: Chore) {
-  live times_waiting = session.waiting.chores.count(other => other == chore)
+  live times_waiting = session.waiting.presses.count(press => press.chore == chore)
 
   <button
     aria-label={label(chore)}

@@ -1,5 +1,6 @@
 // The world that's on the page, and what's being done to it.
 import browser
+import ./keeper
 import ./keeping
 import ./notices { Notice }
 import ./rules/advice { advise }
@@ -8,14 +9,14 @@ import ./rules/body { tick_seconds }
 import ./rules/dragging { Drag, Target }
 import ./rules/kept { Kept }
 import ./rules/moves { Chore, Move, plan }
-import ./rules/queue { Queue }
+import ./rules/queue { Press, Queue }
 import ./rules/vector { Vector }
 import ./rules/verdict { verdict }
 import ./rules/world { Grip, Refusal, World }
 
 const first_breeze = 5
 
-data Playing { chore: Chore, move: Move, since: F64 }
+data Playing { press: Press, move: Move, since: F64 }
 
 pub var world = keeping.found?.world else new_world()
 pub var breeze: Breeze = keeping.found?.breeze else first_breeze
@@ -35,13 +36,13 @@ var spare_seconds = 0.0
 
 pub live in_tray = @world.count(:tray)
 pub live in_sack = @world.count(:sack)
-pub live chore = if @world.is_pouring() { @last_chore } else { @playing?.chore }
+pub live chore = if @world.is_pouring() { @last_chore } else { @playing?.press.chore }
 pub live advice = advise(@world)
 pub live outcome = verdict(@world)
 pub live has_work_to_lose = @has_begun and not (@outcome?.is_perfect() else false)
 
 // A chore that could be playing never takes up a place in the queue.
-tested claim @waiting.chores.is_empty()
+tested claim @waiting.presses.is_empty()
   or @playing is not none
   or @drag is not none
   or @world.is_pouring()
@@ -56,7 +57,7 @@ pub fn start_over() {
   @drag = none
   @playing = none
   @waiting = Queue()
-  keeping.forget()
+  keeper.forget()
   note_change()
   notices.clear()
 }
@@ -70,13 +71,16 @@ pub fn set_breeze(strength: Breeze) {
 pub fn ask_for(wanted: Chore) {
   claim after Queue.join(_, _) returned false { notices.give(:too_many) called }
 
-  if not @waiting.join(wanted) { notices.give(:too_many) }
+  press = Press { chore: wanted, turn: keeping.take_turn() }
+  if not @waiting.join(press) { refuse(press, :too_many) }
   start_next_chore()
+  if not is_idle() { @needs_keeping = true }
 }
 
 // A person's own hands take over from any chore.
 pub fn grab(target: Target, point: Vector) {
   note_work(target.chore())
+  note_change()
   @drag = Drag(target, point)
   @playing = none
   @waiting = Queue()
@@ -92,6 +96,7 @@ pub fn let_go() {
 
 pub fn advance(seconds: F64) {
   claim before keeping.keep(_) { last is_idle() returned true }
+
   // Playing out what a tab already had isn't work.
   claim keeping.take_turn never called
 
@@ -128,26 +133,36 @@ fn start_next_chore() {
 
   try_to_pour()
   while @playing is none and @drag is none and not @world.is_pouring() {
-    wanted = @waiting.next() else return
-    move = plan(wanted, @world) else {
-      notices.give(excuse(wanted))
+    press = @waiting.next() else return
+    move = plan(press.chore, @world) else {
+      refuse(press, excuse(press.chore))
       continue
     }
 
-    @playing = Playing { chore: wanted, move, since: @world.seconds }
-    if move == :wait_to_pour { try_to_pour() } else { note_work(wanted) }
+    @playing = Playing { press, move, since: @world.seconds }
+    if move == :wait_to_pour { try_to_pour() } else { begin(press) }
   }
+}
+
+fn begin(press: Press) {
+  note_work(press.chore)
+  keeper.confirm(press.turn)
+}
+
+fn refuse(press: Press, notice: Notice) {
+  notices.give(notice)
+  keeper.withdraw(press.turn)
 }
 
 fn note_work(done: Chore?) {
   @has_begun = true
   @last_chore = done
-  note_change()
 }
 
+// This is for work that can't be refused.
 fn note_change() {
   @needs_keeping = true
-  keeping.take_turn()
+  keeper.confirm(keeping.take_turn())
 }
 
 // Fill and Bag hold their turn until everything has come down, and only then judge the tray.
@@ -157,16 +172,16 @@ fn try_to_pour() {
 
   current = @playing else return
   if current.move != :wait_to_pour or not @world.has_come_down() { return }
-  wanted = current.chore
+  press = current.press
   @playing = none
   {
-    if wanted == :fill { @world.begin_filling() } else { @world.begin_bagging() }
+    if press.chore == :fill { @world.begin_filling() } else { @world.begin_bagging() }
   } catch refusal {
-    notices.give(notice_for(refusal))
+    refuse(press, notice_for(refusal))
     return
   }
 
-  note_work(wanted)
+  begin(press)
 }
 
 table notice_for(refusal: Refusal) -> Notice {

@@ -95,6 +95,27 @@ test "a toss that a reload cuts into is kept once it has come down, whoever else
   expect tab.count(css(".advised")) == 1 and counted(tab) == rows
 }
 
+test "a chore that waits and is then refused gives the other tab its harvest back" {
+  set_time_limit(240s)
+  first = open_small_page()
+  first.click("Toss")
+  second = open_over(first)
+  second.click("Rub")
+  wait(300ms)
+  switch(second, first)
+  first.click("Bag")
+  switch(first, second)
+  wait_for_rest(second)
+  rows = counted(second)
+  second.close()
+  first.show()
+  expect first.texts(css("#waiting")) == ["Waiting: Bag"]
+  wait_for_rest(first)
+  expect first.is_visible("The miller takes nothing under 95% pure.") and counted(first) != rows
+  reload(first)
+  expect counted(first) == rows
+}
+
 type Step = toss | jiggle | bag | set_breeze | take_hold | watch | look_away | peek
 
 // Takes any step but looking away, and says whether it was work. The first lot is too dirty to bag.

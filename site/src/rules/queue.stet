@@ -1,35 +1,38 @@
 // The chores that are waiting their turn.
 import ./moves { Chore }
+import ./turns { Turn }
 
 const most_waiting = 3
 
-// Other files can't write `chores`, so a press can't be lost or overtaken on its way through.
-pub type Queue { pub readonly chores: List<Chore> }
-  claim @chores.size <= 3
+pub data Press { chore: Chore, turn: Turn }
+
+// Other files can't write `presses`, so a press can't be lost or overtaken on its way through.
+pub type Queue { pub readonly presses: List<Press> }
+  claim @presses.size <= 3
 
 pub fn Queue.new() -> Queue {
-  claim result.chores.is_empty()
+  claim result.presses.is_empty()
 
-  Queue { chores: [] }
+  Queue { presses: [] }
 }
 
 // Returns false if there's no room.
-pub fn Queue.join(edit self, chore: Chore) -> Bool {
-  claim result == (old @chores.size < 3)
-  claim if result { @chores == old @chores + [chore] } else { identical(self, old self) }
+pub fn Queue.join(edit self, press: Press) -> Bool {
+  claim result == (old @presses.size < 3)
+  claim if result { @presses == old @presses + [press] } else { identical(self, old self) }
 
-  if @chores.size == most_waiting { return false }
-  @chores.push(chore)
+  if @presses.size == most_waiting { return false }
+  @presses.push(press)
   true
 }
 
 // Takes out the chore that has waited longest.
-pub fn Queue.next(edit self) -> Chore? {
-  claim if result is some(chore) {
-    [chore] + @chores == old @chores
+pub fn Queue.next(edit self) -> Press? {
+  claim if result is some(press) {
+    [press] + @presses == old @presses
   } else {
-    (old @chores).is_empty() and @chores.is_empty()
+    (old @presses).is_empty() and @presses.is_empty()
   }
 
-  if @chores.is_empty() { none } else { @chores.remove(0) }
+  if @presses.is_empty() { none } else { @presses.remove(0) }
 }

@@ -1,0 +1,97 @@
+import page
+
+with Storage = page.FakeStorage.new()
+
+type Slot = Int where 0 <= it <= 2
+type Step = reopen | press | begin | refuse | work | fall | settle
+
+// A harvest is a number for the work that made it, and a mark for each time it's been played on.
+data Tab { keeper: Keeper, harvest: Text, waiting: List<Turn> = [], is_worked: Bool = false }
+
+fn open(name: Str) -> Tab {
+  keeper = Keeper(name)
+  Tab { harvest: keeper.read() else "0;", keeper }
+}
+
+fn next_visit() -> Text? { Keeper("visit").read() }
+
+// The model is a list of all the work that hasn't been refused, and each tab's latest harvest.
+test "after any steps in three tabs, a visit gets the one worked on last, as far as it has got" (
+  steps: List<(Slot, Step)>,
+) {
+  var tabs = List.filled_by(3, slot => open("first {slot}"))
+  var work = List<Turn>()
+  var latest = Map<Text, Text>()
+  for index, (slot, step) in steps {
+    edit tab = tabs[slot]
+    match step {
+      :reopen => tab = open("later {index}")
+      :press | :work => {
+        turn = tab.keeper.take_turn()
+        work.push(turn)
+        if step == :press { tab.waiting.push(turn) } else { confirm(turn) }
+        if step == :work { tab.is_worked = true }
+      }
+      :begin => if not tab.waiting.is_empty() {
+        confirm(tab.waiting.remove(0))
+        tab.is_worked = true
+      }
+      :refuse => if not tab.waiting.is_empty() {
+        turn = tab.waiting.remove(0)
+        work.retain(other => other != turn)
+        withdraw(turn)
+      }
+      :fall | :settle => {}
+    }
+
+    tab.harvest = if tab.is_worked { "{index + 1};" } else { "{tab.harvest}+" }
+    tab.keeper.keep(tab.harvest, step == :settle)
+    latest[tab.keeper.tab] = tab.harvest
+    if work.last() is some(last) {
+      (found, wanted) = (next_visit() else "", latest.get(last.tab) else panic("it has been kept"))
+      expect if last.tab == tab.keeper.tab { found == wanted } else { found.starts_with(wanted) }
+    }
+  }
+
+  // Nothing piles up: there's one harvest, its edition and one turn.
+  var last = Keeper("last")
+  confirm(last.take_turn())
+  last.keep("last", true)
+  expect next_visit() == "last" and Storage.keys(:local).size == 3
+}
+
+test "a harvest from before tabs had turns opens, and is kept as it plays out" {
+  _ = Storage.set(:local, "harvest", "in the air")
+  _ = Storage.set(:local, "harvest.turn", "0b0e6f1c-52d7-4c0a-9d53-0d3c8a7f4e21")
+  var keeper = Keeper("new")
+  expect keeper.read() == "in the air"
+  for (harvest, is_at_rest) in [("lower"[..], false), ("down", true)] {
+    keeper.keep(harvest, is_at_rest)
+    expect next_visit() == harvest
+  }
+}
+
+test "New harvest leaves no older harvest to come back, and no onlooker puts one back" {
+  var first = Keeper("first"), second = Keeper("second")
+  confirm(first.take_turn())
+  first.keep("first", false)
+  var onlooker = Keeper("onlooker")
+  _ = second.take_turn()
+  second.keep("second", false)
+  expect next_visit() == "second"
+  forget()
+  onlooker.keep("first, come down", true)
+  expect next_visit() is none
+}
+
+test "an overtaken chore that begins late doesn't lend its turn to one that's refused" {
+  var first = Keeper("first"), second = Keeper("second")
+  overtaken = first.take_turn()
+  confirm(second.take_turn())
+  second.keep("second", true)
+  confirm(overtaken)
+  refused = first.take_turn()
+  first.keep("first", false)
+  withdraw(refused)
+  expect next_visit() == "second"
+}
