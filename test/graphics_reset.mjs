@@ -66,7 +66,8 @@ const tab = (method, params) => send(method, params, sessionId);
 
 async function run(code, ...values) {
   const expression = `(${code})(...${JSON.stringify(values)})`;
-  return (await tab("Runtime.evaluate", { expression, returnByValue: true })).result.value;
+  const reply = await tab("Runtime.evaluate", { expression, returnByValue: true, awaitPromise: true });
+  return reply.result.value;
 }
 
 const count = selector => run(selector => document.querySelectorAll(selector).length, selector);
@@ -141,6 +142,25 @@ async function resetGraphics({ isHidden }) {
   await eventually(async () => assert.ok(await run(() => window.wasLost), "no canvas was lost"));
 }
 
+const canDraw = () =>
+  [...document.querySelectorAll("canvas")].every(canvas => !canvas.getContext("2d").isContextLost());
+
+const press = name => run(name => document.querySelector(`[aria-label="${name}"]`).click(), name);
+
+// Whatever is going on, every canvas has to end up as a freshly loaded page paints it.
+const circumstances = {
+  "during a toss": { before: () => press("Toss") },
+  "with a resize before the browser can draw again": { whileLost: () => resize(660, 530) },
+  "with Close up pressed before it can draw again": {
+    whileLost: () => press("Close up"),
+    afterReload: () => press("Close up"),
+  },
+  "twice in a row, still in Close up": {
+    whileLost: () => send("Browser.crashGpuProcess"),
+    afterReload: () => press("Close up"),
+  },
+};
+
 try {
   await resize(700, 530);
   await visit();
@@ -152,6 +172,26 @@ try {
     await eventually(async () => assertShows(await pictures(), wanted));
     assert.deepEqual([await words(), await count(".toast")], [wordsBefore, 0]);
   }
+
+  for (const [name, { before, whileLost, afterReload }] of Object.entries(circumstances)) {
+    console.log(name);
+    await before?.();
+    await resetGraphics({ isHidden: false });
+    await whileLost?.();
+    await eventually(async () => assert.ok((await run(canDraw)) && (await count(".advised")) == 1));
+    await run(async () => {
+      for (let frame = 0; frame < 3; frame++) await new Promise(requestAnimationFrame);
+    });
+
+    const [found, wordsFound] = [await pictures(), await words()];
+    await visit();
+    await afterReload?.();
+    assertShows(found, await stillPixels());
+    assert.equal(await words(), wordsFound);
+  }
+
+  // The toss went on through its reset, and cost nothing but husks.
+  assert.match(await words(), /360 kernels in 5\d\d pieces/);
 } finally {
   await Promise.all([once(chromium, "exit"), send("Browser.close")]);
   server.close();
