@@ -28,7 +28,8 @@ It's written in Stet, whose pages are experimental. It has been tried only in Ch
 
     stet run --watch    # serves it at http://127.0.0.1:8080, with Node 22.15 or later
     stet prove
-    stet test           # the page's tests need Chromium
+    stet test --scripts # the page's tests need Chromium
+    stet build && SITE=site/tmp/site slow/graphics_reset_in_use.mjs
     stet release        # writes the site to site/dist
 
 ## Limits
@@ -105,6 +106,9 @@ The world moves in ticks, 240 to a second, and nothing else moves or changes a p
 - Proved: nothing that the page plays out by itself takes a "turn", which is a tab's place in the order of work. A new turn comes after all that it's given. A tab "stands last" only if it has a "sure" turn that's later than all of the other tabs'.
 - Only tested: the rest, which is that work takes a turn and a refusal gives it back, and what's then written and read. Generated steps in three tabs are compared with a plain list of the work, and drawn play in two tabs goes through the page.
 
+**Every piece that should be in the picture is drawn, whenever the browser can draw, and mending the picture never changes, moves or loses one.** After the browser resets its graphics, each canvas is painted again by itself. The drawing only reads the world.
+- Only tested: scripts crash Chromium's GPU process, with the tab showing, hidden and in use, and compare every canvas with how it should be.
+
 The gestures, the advice, the labels and the drawing are only tested, including four whole harvests through the page, one of them on a phone. The sound's switch and the heap's loudness are tested, but nobody has listened to it. No rule is left to a check at run time, though some indexes and sums are.
 
 ## What the brief left open
@@ -131,6 +135,6 @@ The gestures, the advice, the labels and the drawing are only tested, including 
 
 ## The code
 
-site/src/rules has the world, with no vars or views. Start at world.stet, whose tick has most of the claims. A second way to move or change a piece would need the same ones. Those that compare two worlds are in fairness.stet, and those about a whole pour are in pouring.stet. site/src/picture draws it, and the files in site/src are the page, whose state is in session.stet. rules/kept.stet turns a harvest into text and back, keeping.stet keeps this tab's, and keeper.stet shares the storage between tabs. The whole World is a saved type, so run `stet accept` after changing any part of it.
+site/src/rules has the world, with no vars or views. Start at world.stet, whose tick has most of the claims. A second way to move or change a piece would need the same ones. Those that compare two worlds are in fairness.stet, and those about a whole pour are in pouring.stet. site/src/picture draws it, where a picture that's painted once needs `keep_painted` or `is_wiped`, and the files in site/src are the page, whose state is in session.stet. rules/kept.stet turns a harvest into text and back, keeping.stet keeps this tab's, and keeper.stet shares the storage between tabs. The whole World is a saved type, so run `stet accept` after changing any part of it.
 
 The page uses Stet's look, icons, dialog, toasts, shortcuts and data_table. It leaves out tooltips, since each control has its words or an accessible name, and a phone has no hover. It leaves out extra/zoomable, since a drag here moves the tray and mustn't pan the picture. It leaves out storage.slot, which would make every tab take up another's harvest, even in the middle of a chore.

@@ -1,7 +1,7 @@
 // The panel that names the lot, and counts what's in the tray and the sack.
 import browser
 import ./picture/camera { Camera }
-import ./picture/pen { fresh_pen }
+import ./picture/pen { keep_painted }
 import ./picture/pieces { paint_piece }
 import ./rules/harvest { Lot }
 import ./rules/stock { Kind }
@@ -30,7 +30,7 @@ pub view Purity(lot: Lot, tally: Tally, sack: Tally) {
     <ul id="counts">
       for kind in Kind.all {
         <li class.gone={tally.count(kind) == 0}>
-          <canvas aria-hidden="true" on.mount={paint_sample(element, kind)}></canvas>
+          <canvas aria-hidden="true" on.mount={await paint_sample(element, kind)}></canvas>
           <span>"{kind.plural} "</span>
           <b>"{tally.count(kind)}"</b>
         </li>
@@ -54,7 +54,6 @@ fn paint_sample(canvas: HTMLCanvasElement, kind: Kind) {
     else => 11.0
   }
 
-  pen = fresh_pen(canvas, Camera { size: xy(52.0, 40.0), origin: xy(24.0, 20.0), scale })
-    else return
-  paint_piece(pen, kind, 1.0)
+  camera = Camera { size: xy(52.0, 40.0), origin: xy(24.0, 20.0), scale }
+  await keep_painted(canvas, camera, pen => paint_piece(pen, kind, 1.0))
 }

@@ -2,7 +2,7 @@
 import browser
 import ./fan_labels { FanLabels }
 import ./picture/painter { Painter }
-import ./picture/pen { fresh_pen }
+import ./picture/pen { fresh_pen, keep_painted }
 import ./picture/scenery { draw_scenery }
 import ./rules/dragging { Target, tapped_at, target_at }
 import ./rules/fan { bands }
@@ -95,19 +95,20 @@ fn follow_size(element: HTMLElement) {
   ResizeObserver(_ => measure(element)).observe(element)
 }
 
-fn paint_scenery(canvas: HTMLCanvasElement) {
-  loop {
-    painted = @camera
-    if fresh_pen(canvas, painted) is some(pen) { draw_scenery(pen) }
-    await until @camera != painted
-  }
+var scenery: HTMLCanvasElement? = none
+
+task paint_scenery {
+  run while @scenery is not none
+  restart on @camera
+
+  await keep_painted(@scenery else return, @camera, draw_scenery)
 }
 
 fn animate(canvas: HTMLCanvasElement) {
   var last_frame = await Window.next_frame()
   var painter = Painter(@camera.scale)
   loop {
-    if painter.scale != @camera.scale { painter = Painter(@camera.scale) }
+    if painter.scale != @camera.scale or painter.is_wiped() { painter = Painter(@camera.scale) }
     if fresh_pen(canvas, @camera) is some(pen) { painter.draw(pen, session.world) }
     now = await Window.next_frame()
 
@@ -121,7 +122,7 @@ fn animate(canvas: HTMLCanvasElement) {
 
 pub view Stage() {
   <div class="stage" on.mount={follow_size(element)}>
-    <canvas aria-hidden="true" on.mount={await paint_scenery(element)}></canvas>
+    <canvas aria-hidden="true" on.mount={@scenery = element}></canvas>
     <canvas
       id="floor"
       role="img"

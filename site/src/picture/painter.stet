@@ -39,6 +39,12 @@ pub fn Painter.new(scale: F64) -> Painter {
   }
 }
 
+pub fn Painter.is_wiped(self) -> Bool {
+  @pieces.is_wiped()
+    or [@tray_inside, @tray_edge, @mitt, @scoop].any(stamp => stamp.is_wiped())
+    or @vessels.any(stamps => stamps.is_wiped())
+}
+
 pub fn Painter.draw(self, pen: Pen, world: World) {
   windmarks.draw_streaks(pen, world.air.wind, world.blown)
   windmarks.draw_pole(pen, world.air.wind, world.seconds)

@@ -24,6 +24,21 @@ pub fn fresh_pen(canvas: HTMLCanvasElement, camera: Camera) -> Pen? {
   pen
 }
 
+// A browser that resets its graphics wipes each canvas, and puts its pen back as new. That undoes
+// the round cap from `fresh_pen`, so it shows even if the tab was hidden at the time.
+pub fn is_wiped(canvas: HTMLCanvasElement) -> Bool { canvas.get_context("2d")?.line_cap == :butt }
+
+// Paints a picture that doesn't move, and paints it again whenever it's wiped.
+pub fn keep_painted(canvas: HTMLCanvasElement, camera: Camera, paint: fn(Pen)) {
+  loop {
+    paint(fresh_pen(canvas, camera) else return)
+    loop {
+      _ = await Window.next_frame()
+      if is_wiped(canvas) { break }
+    }
+  }
+}
+
 pub fn pixel_ratio() -> F64 { min(window.device_pixel_ratio, 2.0) }
 
 pub fn oval(pen: Pen, center: Vector, radii: Vector, color: Str, angle: F64 = 0.0) {

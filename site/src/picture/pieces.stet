@@ -28,6 +28,10 @@ pub fn PieceStamps.new(scale: F64) -> PieceStamps {
   PieceStamps { stamps, thin_stamps }
 }
 
+pub fn PieceStamps.is_wiped(self) -> Bool {
+  @stamps.any(stamp => stamp.is_wiped()) or @thin_stamps.any(stamp => stamp.is_wiped())
+}
+
 // The ground is seen from a little above, so a piece that has veered away is drawn higher.
 pub fn drawn_at(body: Body) -> Vector { body.position + xy(0.0, body.depth) }
 

@@ -2,7 +2,7 @@
 import browser
 import ../rules/vector { Vector }
 import ./camera { Camera }
-import ./pen { Pen, fresh_pen }
+import ./pen { Pen, fresh_pen, is_wiped }
 
 // The picture reaches this far each way from its own (0, 0).
 pub type Stamp { canvas: HTMLCanvasElement, reach: Vector }
@@ -16,6 +16,8 @@ pub fn Stamp.new(reach: Vector, scale: F64, paint: fn(Pen)) -> Stamp {
   if fresh_pen(canvas, camera) is some(pen) { paint(pen) }
   Stamp { canvas, reach }
 }
+
+pub fn Stamp.is_wiped(self) -> Bool { is_wiped(@canvas) }
 
 pub fn Stamp.draw(self, pen: Pen, at: Vector, angle: F64, size: F64 = 1.0) {
   (cos, sin) = (angle.cos() * size, angle.sin() * size)

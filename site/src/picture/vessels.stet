@@ -34,6 +34,8 @@ pub fn VesselStamps.new(vessel: Vessel, scale: F64) -> VesselStamps {
   }
 }
 
+pub fn VesselStamps.is_wiped(self) -> Bool { @empty.is_wiped() or @contents.is_wiped() }
+
 // What it holds lies level, however it's tipped.
 pub fn VesselStamps.draw(self, pen: Pen, pose: Pose, pieces: Int) {
   @empty.draw(pen, pose.mouth, pose.angle, size: pose.size)
