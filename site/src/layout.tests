@@ -1,6 +1,7 @@
 // What lies over the picture has to keep clear of it, and of each other, in a window of any size.
-import test_tabs { BrowserTab, css, open_blank_tab, wait }
+import test_tabs { BoundingBox, BrowserTab, css, open_blank_tab, wait }
 import ./picture/camera { Camera, close_up, whole_floor }
+import ./picture/tools { mitt_reach }
 import ./rules/mitt { peg }
 import ./rules/tray { home }
 import ./rules/vector { xy }
@@ -53,4 +54,55 @@ test "on a small sideways phone, a finger on the mitt takes the mitt" {
   expect shown(tab, :coated) < 40 and shown(tab, :kernel) > 360
   tab.tap("New harvest")
   expect tab.is_visible(question)
+}
+
+// The smallest windows, common ones, and both sides of each size at which the styles change.
+const widths = [320, 390, 559, 560, 568, 640, 641, 667, 744, 820, 821, 900, 901, 1024, 1241, 1600]
+const heights = [320, 340, 341, 375, 430, 520, 521, 568, 720, 1100]
+
+// The windows that `fits` is false of.
+fn misfits(tab: BrowserTab, fits: fn(BoundingBox) -> Bool) -> List<(Int, Int)> {
+  var found = List<(Int, Int)>()
+  for width in widths {
+    for height in heights {
+      if max(width, height) < 568 { continue }
+      tab.resize(width, height)
+      wait(100ms)
+      if not fits(BoundingBox { x: 0.0, y: 0.0, width: F64(width), height: F64(height) }) {
+        found.push((width, height))
+      }
+    }
+  }
+
+  found
+}
+
+fn is_inside(box: BoundingBox, outer: BoundingBox) -> Bool {
+  outer.x <= box.x
+    and outer.y <= box.y
+    and box.x + box.width <= outer.x + outer.width
+    and box.y + box.height <= outer.y + outer.height
+}
+
+// The mitt with its loop. A browser gives a button a touch that's up to 16 pixels off, so the
+// leather, which reaches 46 each way, needs that much around it.
+fn room_for_mitt(seen_by: Camera) -> BoundingBox {
+  middle = seen_by.to_screen(peg)
+  reach = max(mitt_reach.x * seen_by.scale, 46.0 * seen_by.scale + 16.0)
+  BoundingBox { x: middle.x - reach, y: middle.y - reach, width: 2.0 * reach, height: 2.0 * reach }
+}
+
+test "in any window, the buttons are on the screen, at full size, and clear of the mitt" {
+  set_time_limit(10m)
+  tab = open_on_touch_screen(568, 320)
+  wrong = misfits(tab, screen => {
+    mitts = [true, false].map(is_close => room_for_mitt(camera_of(tab, is_close)))
+    tab.bounding_boxes(css("button")).all(button => {
+      is_inside(button, screen)
+        and min(button.width, button.height) >= 36.0
+        and not mitts.any(mitt => mitt.overlaps(button))
+    })
+  })
+
+  expect "{wrong.map(((width, height)) => "{width}x{height}").join(" ")}" == ""
 }
