@@ -109,6 +109,9 @@ The world moves in ticks, 240 to a second, and nothing else moves or changes a p
 **Every piece that should be in the picture is drawn, whenever the browser can draw, and mending the picture never changes, moves or loses one.** After the browser resets its graphics, each canvas is painted again by itself. The drawing only reads the world.
 - Only tested: scripts crash Chromium's GPU process, with the tab showing, hidden and in use, and compare every canvas with how it should be.
 
+**With the tray where it starts, no button covers the mitt or takes a touch on it,** in any window from 320 by 568 upright, or 568 by 320 sideways. In a low window that's too narrow for both in one row, the buttons go above the title.
+- Only tested: in 132 windows, with Close up on and off.
+
 The gestures, the advice, the labels and the drawing are only tested, including four whole harvests through the page, one of them on a phone. The sound's switch and the heap's loudness are tested, but nobody has listened to it. No rule is left to a check at run time, though some indexes and sums are.
 
 ## What the brief left open

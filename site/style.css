@@ -86,6 +86,20 @@ dialog h2 {
   }
 }
 
+/* In a low window the mitt hangs where a second row would be, so the buttons take the first. */
+@media (max-width: 1140px) and (max-height: 640px) {
+  h1 { font-size: min(1.3rem, 4.4vh) }
+
+  .scene > header {
+    flex-wrap: wrap-reverse;
+    row-gap: 0.1rem;
+  }
+}
+
+@media (max-height: 370px) {
+  .scene > header { top: 0.1rem }
+}
+
 @media (max-height: 340px) {
   main > footer { gap: 0.2rem; padding-block: 0.1rem }
 }
