@@ -110,6 +110,19 @@ test "a whole harvest can be got in on a phone, with both pours in the close-up"
     expect not tab.bounding_boxes(css("section, #fan span")).any(box => box.overlaps(verdict))
   }
 
+  tablets = [(641, 900), (700, 800), (744, 1133), (768, 1024), (820, 1180)]
+  for (width, height) in tablets[..]
+      + [(320, 568), (390, 800), (568, 320), (844, 390), (1280, 720)] {
+    tab.resize(width, height)
+    wait(200ms)
+    others = tab.bounding_boxes(css("section, h1, button, #fan span"))
+    for line in tab.bounding_boxes(css("#verdict > *")) {
+      expect (width, height, others.count(box => box.overlaps(line))) == (width, height, 0)
+      expect line.x >= 0.0 and line.x + line.width <= F64(width)
+      expect line.y >= 0.0 and line.y + line.height <= F64(height)
+    }
+  }
+
   expect_count_to_fit(tab, 320, 568)
   expect_count_to_fit(tab, 390, 800)
   tab.resize(700, 500)
