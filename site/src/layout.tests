@@ -1,11 +1,14 @@
 // What lies over the picture has to keep clear of it, and of each other, in a window of any size.
 import test_tabs { BoundingBox, BrowserTab, css, open_blank_tab, wait }
+import ./keeper { harvest_key }
 import ./picture/camera { Camera, close_up, whole_floor }
 import ./picture/tools { mitt_reach }
+import ./rules/kept { Kept }
 import ./rules/mitt { peg }
+import ./rules/playing { do_chore, tray_of }
 import ./rules/tray { home }
 import ./rules/vector { xy }
-import ./visiting { floor, shown, wait_for_rest }
+import ./visiting { floor, reload, shown, wait_for_rest }
 
 with test_tabs
 
@@ -61,15 +64,15 @@ const widths = [320, 390, 559, 560, 568, 640, 641, 667, 744, 820, 821, 900, 901,
 const heights = [320, 340, 341, 375, 430, 520, 521, 568, 720, 1100]
 
 // The windows that `fits` is false of.
-fn misfits(tab: BrowserTab, fits: fn(BoundingBox) -> Bool) -> List<(Int, Int)> {
-  var found = List<(Int, Int)>()
+fn misfits(tab: BrowserTab, fits: fn(BoundingBox) -> Bool) -> Text {
+  var found = ""
   for width in widths {
     for height in heights {
       if max(width, height) < 568 { continue }
       tab.resize(width, height)
       wait(100ms)
       if not fits(BoundingBox { x: 0.0, y: 0.0, width: F64(width), height: F64(height) }) {
-        found.push((width, height))
+        found.add("{width}x{height} ")
       }
     }
   }
@@ -104,5 +107,24 @@ test "in any window, the buttons are on the screen, at full size, and clear of t
     })
   })
 
-  expect "{wrong.map(((width, height)) => "{width}x{height}").join(" ")}" == ""
+  expect wrong == ""
+}
+
+test "in any window, either verdict is on the screen, and clear of everything else on it" {
+  set_time_limit(10m)
+  (husks, heading) = each((0, "Not a kernel lost"[..]), (1, "The harvest is in"))
+  var world = tray_of(1, [(:kernel, 1000), (:husk, husks)])
+  do_chore(edit world, :bag)
+  tab = open_on_touch_screen(568, 320)
+  tab.store(:local, harvest_key, Kept { world, breeze: 5, has_begun: true }.written())
+  reload(tab)
+  expect tab.texts(css("#verdict h2")) == [heading]
+  wrong = misfits(tab, screen => {
+    verdict = tab.bounding_box(css("#verdict"))
+    is_inside(verdict, screen)
+      and not tab.overflows_horizontally(css("#verdict"))
+      and not tab.bounding_boxes(css("section, h1, button, #fan")).any(box => box.overlaps(verdict))
+  })
+
+  expect wrong == ""
 }
