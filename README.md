@@ -91,7 +91,7 @@ The world moves in ticks, 240 to a second, and nothing else moves or changes a p
 
 **The verdict shows while all is at rest, the baskets and the tray are empty, and the sack isn't.** It's "Not a kernel lost" for all 1,000 at 100%, which is where following the coach leads.
 - Proved: there's a verdict exactly when all is "at rest", the sack has something, and every other piece is on the ground. Its figures are the sack's, and it's perfect exactly when the sack has 1,000 bare kernels and nothing else.
-- Only tested: its words, and that following the coach gets there.
+- Only tested: its words, that following the coach gets there, and that it's clear of the panel, the title, the buttons and the fan's labels, in 132 windows from 320 by 568 and 568 by 320 up.
 
 **After a reload, a piece that was at rest is the same piece, lying in the same spot.** The tray's place, the lot, the breeze, any verdict and whether New harvest asks are the same too. No chore is playing or waiting, and nothing is held. Close up and Sound start afresh.
 - Proved: the text that's written for a harvest reads back as exactly that harvest, with every piece, the tray, the breeze and whether work has begun. Opening it changes nothing, unless a pour was under way.

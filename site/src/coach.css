@@ -9,9 +9,10 @@
   text-align: center;
 }
 
+/* It's below the buttons and beside the panel, and in the middle of a window that has room. */
 #verdict {
   position: absolute;
-  inset: 24% 0 auto;
+  inset: max(24%, 7rem) 18rem auto clamp(1.5rem, 100% - 42rem, 18rem);
   animation: rise 0.9s ease-out;
   pointer-events: none;
   text-align: center;
@@ -42,7 +43,7 @@
 
 @media (max-width: 640px), (max-height: 520px) {
   #coach { font-size: 0.92rem }
-  #verdict { top: 10rem }
+  #verdict { inset: 10rem 0 auto }
   #verdict p { font-size: 0.85rem }
 }
 
