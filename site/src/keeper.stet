@@ -24,7 +24,7 @@ pub fn Keeper.read(self) -> Text? { Storage.get(:local, @source) }
 
 // It's only a few bytes, so a chore can begin with it.
 pub fn Keeper.take_turn(self) -> Turn {
-  turn = next_turn(read_turns(), @tab)
+  turn = next_turn(read_turns(), @tab, Clock.now().ms())
   _ = Storage.set(:local, turn_key(turn), "waiting")
   turn
 }
@@ -74,10 +74,13 @@ pub fn forget() {
   remove_asides()
 }
 
+// The harvest goes first, so that a tab which opens in between can't pair the old one with the new
+// mark.
 fn Keeper.write_edition(edit self, key: Str, harvest: Str) -> Bool {
+  if not Storage.set(:local, key, harvest) { return false }
   @writes += 1
   _ = Storage.set(:local, edition_key(key), "{@tab} {@writes}")
-  Storage.set(:local, key, harvest)
+  true
 }
 
 fn edition_of(key: Str) -> Text? { Storage.get(:local, edition_key(key)) }

@@ -1,4 +1,5 @@
 import page
+import tasks
 
 with Storage = page.FakeStorage.new()
 
@@ -93,5 +94,17 @@ test "an overtaken chore that begins late doesn't lend its turn to one that's re
   refused = first.take_turn()
   first.keep("first", false)
   withdraw(refused)
+  expect next_visit() == "second"
+}
+
+test "work comes after another tab's, even if it hasn't heard of that yet" {
+  var first = Keeper("z"), second = Keeper("a")
+  unheard = first.take_turn()
+  withdraw(unheard)
+  _ = tasks.sleep(5ms)
+  confirm(second.take_turn())
+  _ = Storage.set(:local, turn_key(unheard), "sure")
+  second.keep("second", true)
+  first.keep("first", true)
   expect next_visit() == "second"
 }

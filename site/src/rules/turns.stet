@@ -12,11 +12,13 @@ pub type Standing =
   // Another tab has been worked on since, or this one never was.
   | behind
 
-pub fn next_turn(turns: [Turn], tab: Str) -> Turn {
+// Another tab's turn takes a moment to show in `turns`, so the time orders those that are close.
+pub fn next_turn(turns: [Turn], tab: Str, milliseconds: Int) -> Turn {
   claim every turn in turns { turn.number < result.number }
-  claim result.tab == tab and not result.is_sure
+  claim result.number >= milliseconds and result.tab == tab and not result.is_sure
 
-  Turn { number: (turns.map(turn => turn.number).max() else 0) + 1, tab }
+  latest = turns.map(turn => turn.number).max() else 0
+  Turn { number: max(latest + 1, milliseconds), tab }
 }
 
 pub fn is_overtaken(turn: Turn, turns: [Turn]) -> Bool {
