@@ -103,7 +103,7 @@ The world moves in ticks, 240 to a second, and nothing else moves or changes a p
 - Only tested: that the kept harvest is untouched while chores play or the tray is held, and is written afterward.
 
 **What's kept is the harvest of the tab that was worked on last, as far as that tab has got. A tab that's only opened, looked at or closed never replaces later work.** Each tab goes on by itself. A chore is work from when it's pressed, however long it waits, unless it's refused. So are taking hold of something, setting the breeze and New harvest. If what's kept can't be read, a new harvest starts, with the notice "The last harvest couldn't be opened." If the browser can't keep anything, the page plays on and says nothing.
-- Proved: nothing that the page plays out by itself takes a "turn", which is a tab's place in the order of work. A new turn comes after all that it's given. A tab "stands last" only if it has a "sure" turn that's later than all of the other tabs'.
+- Proved: as the page animates and plays out its chores, it never takes a "turn", which is a place in the order of work. A new turn comes after all those that were read. Of those, a tab is judged the last only if it has a "sure" one that's later than all of the other tabs'.
 - Only tested: the rest, which is that work takes a turn and a refusal gives it back, and what's then written and read. Generated steps in three tabs are compared with a plain list of the work, and drawn play in two tabs goes through the page.
 
 **Every piece that should be in the picture is drawn, whenever the browser can draw, and mending the picture never changes, moves or loses one.** After the browser resets its graphics, each canvas is painted again by itself. The drawing only reads the world.
