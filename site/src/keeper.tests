@@ -108,3 +108,25 @@ test "work comes after another tab's, even if it hasn't heard of that yet" {
   first.keep("first", true)
   expect next_visit() == "second"
 }
+
+test "what an earlier version left under each kind of key still means the same" {
+  for (key, text) in [
+    ("harvest"[..], "first's"[..]),
+    ("harvest.edition", "first 1"),
+    ("harvest.turn.1.first", "sure"),
+    ("harvest.turn.2.second", "waiting"),
+    ("harvest.aside.second", "second's"),
+    ("harvest.aside.second.edition", "second 1"),
+  ] {
+    _ = Storage.set(:local, key, text)
+  }
+
+  expect next_visit() == "second's"
+  withdraw(Turn { number: 2, tab: "second" })
+  expect next_visit() == "first's"
+
+  // The first tab's work is sure, so keeping its harvest clears the other's away.
+  var first = Keeper("first")
+  first.keep("first's, later", true)
+  expect Storage.keys(:local).sorted() == ["harvest", "harvest.edition", "harvest.turn.1.first"]
+}

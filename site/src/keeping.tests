@@ -302,3 +302,29 @@ test "a whole harvest is got in, with a reload at each lot, during a pour and at
   expect_new_harvest(tab)
   expect tab.value("Breeze") == "5"
 }
+
+// An earlier version of the page kept this. It has one kernel in the tray, and the breeze at 7.
+const one_kernel: List<Text> = [
+  "2162431701 g2zJyN0w3wcBixAMCw+2HplBd1MgXCV5XKutyBneoPyCRi5F3YKLrfiy4gAAAAAAAAAA4gAAAAAAAAAAg",
+  "out+LLiAAAAAACAUUDiAAAAAABwckDghzpCt1yUXyx2/LqE80f8AeIAAAAAAAAAAGFiAIKwQG3Hgout+LLib3deZ0Hey",
+  "z/iRV955Xs77z/iAAAAAAAAIL1gYKECsniK+eK2GgLUea0KQOKwsKDd183nP+IpAAAAAAAUQIMcdEK03fthwEZsAGHAR",
+  "mziAAAAAAAAAADgg/own7ET5eIAAAAAAAAAAOIAAAAAAAAAAOIAAAAAAAAAAOIAAAAAAAAAAIU8AkYu3UBDdEXd4gAAA",
+  "AAAAAAAgout+LLiAAAAAAAAAADiAAAAAAAAAADiAAAAAAAAAACCi634suIAAAAAAADwP+IAAAAAAAAAAIKLrfiy4gAAA",
+  "AAAAHlA4gAAAAAAAF5AoQlGLglBn2AIfaSvDdFF3UzpKvqCi634suIcahASQyB6veIAAAAAyEedveJDdJ+QfcMHQOIAA",
+  "AAAAAAAAOIAAAAAAAAAABgr4gAAAAAAAAAAgout+LLi0hxK4/vscEDi4c/TkTGvX0DiN/QLOpLbDEDArciCgFBF3eIAA",
+  "AAAAAAAAIKLrfiy4gAAAAAA4HBA4gAAAAAAAEnA",
+]
+
+test "a harvest of one kernel that an earlier version kept still opens, and can be bagged" {
+  set_time_limit(120s)
+  tab = open_blank_tab()
+  tab.store(:local, "harvest", one_kernel.join(""))
+  tab.visit("/")
+  tab.set_frame_rate(10)
+  expect tab.texts(css("#purity, #fraction")) == ["100.0% pure", "1 kernel in 1 piece"]
+  expect tab.value("Breeze") == "7" and tab.count(css(".toast")) == 0
+  tab.click("Bag")
+  wait_for_rest(tab)
+  expect tab.texts(css("#sack b, #verdict > *"))
+    == ["1 kernel, 100.0% pure", "The harvest is in", "1 of 1,000 kernels, 100.0% pure"]
+}

@@ -1,5 +1,5 @@
 import test_tabs { BrowserTab, TestColor, css, wait }
-import ./visiting { floor, is_drawn, on_screen, open_page, point, shown }
+import ./visiting { floor, is_drawn, on_screen, open_page, open_small_page, point, shown }
 
 with test_tabs
 
@@ -95,4 +95,46 @@ test "after two tosses, pale husks are drawn on the ground downwind, and golden 
   heap = colors_along(tab, xy(320.0, 135.0), 120)
   expect ground.any(is_pale) and not ground.any(is_golden)
   expect heap.count(is_golden) > 3 * heap.count(is_pale)
+}
+
+test "a right click on the tray leaves a jiggle playing, and a left click stops it" {
+  set_time_limit(120s)
+  tab = open_small_page()
+  tab.click("Close up")
+  tab.click("Jiggle")
+  wait(200ms)
+  tab.right_click(floor())
+  wait(200ms)
+  expect tab.name_of(css(".playing")) == "Jiggle"
+  tab.click(floor())
+  expect tab.count(css(".playing")) == 0
+}
+
+fn cursor(tab: BrowserTab) -> Text {
+  if tab.count(css(".holding")) == 1 { return "grabbing" }
+  if tab.count(css(".can-pick")) == 1 { return "pointer" }
+  if tab.count(css(".can-grab")) == 1 { "grab" } else { "auto" }
+}
+
+fn cursor_at(tab: BrowserTab, x: F64, y: F64) -> Text {
+  point(tab, x, y)
+  cursor(tab)
+}
+
+test "the cursor shows what a press would do, and that the tray is held" {
+  set_time_limit(120s)
+  tab = open_page()
+
+  // These are the tray, the mitt and the ground.
+  for (x, y) in [(400.0, 150.0), (75.0, 290.0), (900.0, 0.0)] {
+    expect cursor_at(tab, x, y) == "grab"
+  }
+
+  for vessel in [78.0, 166.0, 248.0] { expect cursor_at(tab, vessel, 65.0) == "pointer" }
+  expect cursor_at(tab, 900.0, 400.0) == "auto"
+  point(tab, 400.0, 150.0)
+  tab.pointer_down()
+  expect cursor(tab) == "grabbing"
+  tab.pointer_up()
+  expect cursor(tab) == "grab"
 }

@@ -1,6 +1,6 @@
-import test_tabs { BoundingBox, css, wait }
+import test_tabs { BoundingBox, BrowserTab, css, wait }
 import ./rules/tray { rim }
-import ./visiting { floor, open_page }
+import ./visiting { floor, open_page, wait_for_rest }
 
 with test_tabs
 
@@ -53,4 +53,40 @@ test "in a window of any shape, the purity covers neither the title, the buttons
       expect not tab.overflows_horizontally(css("html"))
     }
   }
+}
+
+fn grit_mark(tab: BrowserTab) -> F64 { tab.bounding_box(css("#fan .kind-grit i")).x }
+
+// Takes hold of the tray at a pixel, walks it downwind, and keeps hold of it.
+fn carry(tab: BrowserTab, from: Vector, pixels: Int) {
+  mark = grit_mark(tab)
+  tab.point_at(floor(), from.x, from.y)
+  tab.pointer_down()
+  for moved in 2..=pixels by 2 {
+    tab.point_at(floor(), from.x + F64(moved), from.y)
+    wait(100ms)
+    expect grit_mark(tab) == mark
+  }
+
+  wait(1s)
+  expect grit_mark(tab) == mark
+}
+
+test "the close-up follows the tray only once it has been carried well away, and let go" {
+  set_time_limit(240s)
+  tab = open_page()
+  tab.resize(390, 800)
+  tab.click("Jiggle")
+  wait_for_rest(tab)
+  mark = grit_mark(tab)
+  hold = close_up(xy(390.0, tab.bounding_box(floor()).height), home.x).to_screen(xy(400.0, 230.0))
+  carry(tab, hold, 30)
+  tab.pointer_up()
+  wait(1s)
+  expect grit_mark(tab) == mark
+
+  carry(tab, hold + xy(30.0, 0.0), 70)
+  tab.pointer_up()
+  wait(1s)
+  expect (mark - grit_mark(tab)).round() == 100.0
 }
