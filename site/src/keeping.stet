@@ -1,11 +1,11 @@
 // The harvest that the browser keeps between visits.
 import page
-import ./keeper { Keeper }
+import ./shared_storage { SharedStorage }
 import ./notices
-import ./rules/kept { Kept, reopen }
-import ./rules/turns { Turn }
+import ./rules/snapshot { Snapshot, reopen }
+import ./rules/work { Work }
 
-var this_tab = Keeper(page.uuid())
+var this_tab = SharedStorage(page.uuid())
 
 // What was kept when the page opened.
 pub var found = @this_tab.read().map(text => reopen(text)) else none
@@ -14,6 +14,8 @@ task report_unreadable {
   if @found is none and @this_tab.read() is not none { notices.give(:unreadable) }
 }
 
-pub fn take_turn() -> Turn { @this_tab.take_turn() }
+pub fn log_work() -> Work { @this_tab.log_work() }
 
-pub fn keep(kept: Kept) { @this_tab.keep(kept.written(), kept.world.is_at_rest()) }
+pub fn keep(snapshot: Snapshot) {
+  @this_tab.keep(snapshot.written(), snapshot.world.is_at_rest())
+}

@@ -1,5 +1,5 @@
 import test_tabs { BrowserTab, TestColor, css, open_blank_tab, wait }
-import ./keeper { harvest_key }
+import ./shared_storage { harvest_key }
 import ./rules/vector { xy }
 import ./visiting {
   counted, expect_new_harvest, floor, follow_coach, follow_coach_to, is_drawn, on_screen,

@@ -1,9 +1,9 @@
 // What lies over the picture has to keep clear of it, and of each other, in a window of any size.
 import test_tabs { BoundingBox, BrowserTab, css, open_blank_tab, wait }
-import ./keeper { harvest_key }
+import ./shared_storage { harvest_key }
 import ./picture/camera { Camera, close_up, whole_floor }
 import ./picture/tools { mitt_reach }
-import ./rules/kept { Kept }
+import ./rules/snapshot { Snapshot }
 import ./rules/mitt { peg }
 import ./rules/playing { do_chore, tray_of }
 import ./rules/tray { home }
@@ -116,7 +116,7 @@ test "in any window, either verdict is on the screen, and clear of everything el
   var world = tray_of(1, [(:kernel, 1000), (:husk, husks)])
   do_chore(edit world, :bag)
   tab = open_on_touch_screen(568, 320)
-  tab.store(:local, harvest_key, Kept { world, breeze: 5, has_begun: true }.written())
+  tab.store(:local, harvest_key, Snapshot { world, breeze: 5, has_begun: true }.written())
   reload(tab)
   expect tab.texts(css("#verdict h2")) == [heading]
   wrong = misfits(tab, screen => {

@@ -1,13 +1,13 @@
 // The world that's on the page, and what's being done to it.
 import browser
-import ./keeper
+import ./shared_storage
 import ./keeping
 import ./notices { Notice }
 import ./rules/advice { advise }
 import ./rules/air { Breeze }
 import ./rules/body { tick_seconds }
 import ./rules/dragging { Drag, Target }
-import ./rules/kept { Kept }
+import ./rules/snapshot { Snapshot }
 import ./rules/moves { Chore, Move, plan }
 import ./rules/queue { Press, Queue }
 import ./rules/vector { Vector }
@@ -57,7 +57,7 @@ pub fn start_over() {
   @drag = none
   @playing = none
   @waiting = Queue()
-  keeper.forget()
+  shared_storage.forget()
   note_change()
   notices.clear()
 }
@@ -71,7 +71,7 @@ pub fn set_breeze(strength: Breeze) {
 pub fn ask_for(wanted: Chore) {
   claim after Queue.join(_, _) returned false { notices.give(:too_many) called }
 
-  press = Press { chore: wanted, turn: keeping.take_turn() }
+  press = Press { chore: wanted, work: keeping.log_work() }
   if not @waiting.join(press) { refuse(press, :too_many) }
   start_next_chore()
   if not is_idle() { @needs_keeping = true }
@@ -98,7 +98,7 @@ pub fn advance(seconds: F64) {
   claim before keeping.keep(_) { last is_idle() returned true }
 
   // Playing out what a tab already had isn't work.
-  claim keeping.take_turn never called
+  claim keeping.log_work never called
 
   if not is_idle() { @needs_keeping = true }
   @spare_seconds += seconds
@@ -116,7 +116,7 @@ fn is_idle() -> Bool { @playing is none and @drag is none and @world.is_at_rest(
 
 // This takes about as long as a frame, so it waits until the page is idle or out of sight.
 fn keep() {
-  keeping.keep(Kept { world: @world, breeze: @breeze, has_begun: @has_begun })
+  keeping.keep(Snapshot { world: @world, breeze: @breeze, has_begun: @has_begun })
   @needs_keeping = false
 }
 
@@ -146,12 +146,12 @@ fn start_next_chore() {
 
 fn begin(press: Press) {
   note_work(press.chore)
-  keeper.confirm(press.turn)
+  shared_storage.confirm(press.work)
 }
 
 fn refuse(press: Press, notice: Notice) {
   notices.give(notice)
-  keeper.withdraw(press.turn)
+  shared_storage.withdraw(press.work)
 }
 
 fn note_work(done: Chore?) {
@@ -162,7 +162,7 @@ fn note_work(done: Chore?) {
 // This is for work that can't be refused.
 fn note_change() {
   @needs_keeping = true
-  keeper.confirm(keeping.take_turn())
+  shared_storage.confirm(keeping.log_work())
 }
 
 // Fill and Bag hold their turn until everything has come down, and only then judge the tray.

@@ -1,10 +1,10 @@
 // The chores that are waiting their turn.
 import ./moves { Chore }
-import ./turns { Turn }
+import ./work { Work }
 
 const most_waiting = 3
 
-pub data Press { chore: Chore, turn: Turn }
+pub data Press { chore: Chore, work: Work }
 
 // Other files can't write `presses`, so a press can't be lost or overtaken on its way through.
 pub type Queue { pub readonly presses: List<Press> }

@@ -2,10 +2,10 @@ import random
 import ./moves { plan }
 import ./playing { hold, tray_of, wild_grip }
 
-fn kept_as(world: World) -> Kept { Kept { world, breeze: 7, has_begun: true } }
+fn snapshot_of(world: World) -> Snapshot { Snapshot { world, breeze: 7, has_begun: true } }
 
 fn reloaded(world: World) -> World {
-  (reopen(kept_as(world).written()) else panic("what was just written can be read")).world
+  (reopen(snapshot_of(world).written()) else panic("what was just written can be read")).world
 }
 
 test "at any moment of wild play, the harvest comes back just as it was" {
@@ -14,7 +14,7 @@ test "at any moment of wild play, the harvest comes back just as it was" {
   var world = World(seed), rng = random.new(seed)
   for _ in 0..12 {
     hold(edit world, wild_grip(edit rng), 0.4 * rng.float(), breeze: 10)
-    expect reopen(kept_as(world).written()) == kept_as(world)
+    expect reopen(snapshot_of(world).written()) == snapshot_of(world)
   }
 }
 
@@ -58,7 +58,7 @@ test "text that the page didn't write can't be read" {
 }
 
 test "a harvest that's cut short, or has a letter changed, can't be read" (spot: u16) {
-  text = kept_as(tray_of(1, [(:kernel, 3), (:coated, 1), (:stone, 1)])).written()
+  text = snapshot_of(tray_of(1, [(:kernel, 3), (:coated, 1), (:stone, 1)])).written()
 
   // The last three characters may be padding, or have bits that stand for nothing.
   at = Int(spot) % (text.size - 3)

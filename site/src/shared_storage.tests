@@ -7,30 +7,35 @@ type Slot = Int where 0 <= it <= 2
 type Step = reopen | press | begin | refuse | work | fall | settle
 
 // A harvest is a number for the work that made it, and a mark for each time it's been played on.
-data Tab { keeper: Keeper, harvest: Text, waiting: List<Turn> = [], is_worked: Bool = false }
-
-fn open(name: Str) -> Tab {
-  keeper = Keeper(name)
-  Tab { harvest: keeper.read() else "0;", keeper }
+data Tab {
+  storage: SharedStorage,
+  harvest: Text,
+  waiting: List<Work> = [],
+  is_worked: Bool = false,
 }
 
-fn next_visit() -> Text? { Keeper("visit").read() }
+fn open(name: Str) -> Tab {
+  storage = SharedStorage(name)
+  Tab { harvest: storage.read() else "0;", storage }
+}
+
+fn next_visit() -> Text? { SharedStorage("visit").read() }
 
 // The model is a list of all the work that hasn't been refused, and each tab's latest harvest.
 test "after any steps in three tabs, a visit gets the one worked on last, as far as it has got" (
   steps: List<(Slot, Step)>,
 ) {
   var tabs = List.filled_by(3, slot => open("first {slot}"))
-  var work = List<Turn>()
+  var work = List<Work>()
   var latest = Map<Text, Text>()
   for index, (slot, step) in steps {
     edit tab = tabs[slot]
     match step {
       :reopen => tab = open("later {index}")
       :press | :work => {
-        turn = tab.keeper.take_turn()
-        work.push(turn)
-        if step == :press { tab.waiting.push(turn) } else { confirm(turn) }
+        entry = tab.storage.log_work()
+        work.push(entry)
+        if step == :press { tab.waiting.push(entry) } else { confirm(entry) }
         if step == :work { tab.is_worked = true }
       }
       :begin => if not tab.waiting.is_empty() {
@@ -38,46 +43,46 @@ test "after any steps in three tabs, a visit gets the one worked on last, as far
         tab.is_worked = true
       }
       :refuse => if not tab.waiting.is_empty() {
-        turn = tab.waiting.remove(0)
-        work.retain(other => other != turn)
-        withdraw(turn)
+        entry = tab.waiting.remove(0)
+        work.retain(other => other != entry)
+        withdraw(entry)
       }
       :fall | :settle => {}
     }
 
     tab.harvest = if tab.is_worked { "{index + 1};" } else { "{tab.harvest}+" }
-    tab.keeper.keep(tab.harvest, step == :settle)
-    latest[tab.keeper.tab] = tab.harvest
+    tab.storage.keep(tab.harvest, step == :settle)
+    latest[tab.storage.tab] = tab.harvest
     if work.last() is some(last) {
       (found, wanted) = (next_visit() else "", latest.get(last.tab) else panic("it has been kept"))
-      expect if last.tab == tab.keeper.tab { found == wanted } else { found.starts_with(wanted) }
+      expect if last.tab == tab.storage.tab { found == wanted } else { found.starts_with(wanted) }
     }
   }
 
-  // Nothing piles up: there's one harvest, its edition and one turn.
-  var last = Keeper("last")
-  confirm(last.take_turn())
+  // Nothing piles up: there's one harvest, its edition and one entry in the log.
+  var last = SharedStorage("last")
+  confirm(last.log_work())
   last.keep("last", true)
   expect next_visit() == "last" and Storage.keys(:local).size == 3
 }
 
-test "a harvest from before tabs had turns opens, and is kept as it plays out" {
+test "a harvest from before there was a log of work opens, and is kept as it plays out" {
   _ = Storage.set(:local, "harvest", "in the air")
   _ = Storage.set(:local, "harvest.turn", "0b0e6f1c-52d7-4c0a-9d53-0d3c8a7f4e21")
-  var keeper = Keeper("new")
-  expect keeper.read() == "in the air"
+  var storage = SharedStorage("new")
+  expect storage.read() == "in the air"
   for (harvest, is_at_rest) in [("lower"[..], false), ("down", true)] {
-    keeper.keep(harvest, is_at_rest)
+    storage.keep(harvest, is_at_rest)
     expect next_visit() == harvest
   }
 }
 
 test "New harvest leaves no older harvest to come back, and no onlooker puts one back" {
-  var first = Keeper("first"), second = Keeper("second")
-  confirm(first.take_turn())
+  var first = SharedStorage("first"), second = SharedStorage("second")
+  confirm(first.log_work())
   first.keep("first", false)
-  var onlooker = Keeper("onlooker")
-  _ = second.take_turn()
+  var onlooker = SharedStorage("onlooker")
+  _ = second.log_work()
   second.keep("second", false)
   expect next_visit() == "second"
   forget()
@@ -85,25 +90,25 @@ test "New harvest leaves no older harvest to come back, and no onlooker puts one
   expect next_visit() is none
 }
 
-test "an overtaken chore that begins late doesn't lend its turn to one that's refused" {
-  var first = Keeper("first"), second = Keeper("second")
-  overtaken = first.take_turn()
-  confirm(second.take_turn())
+test "an overtaken chore that begins late doesn't lend its place in the log to one that's refused" {
+  var first = SharedStorage("first"), second = SharedStorage("second")
+  overtaken = first.log_work()
+  confirm(second.log_work())
   second.keep("second", true)
   confirm(overtaken)
-  refused = first.take_turn()
+  refused = first.log_work()
   first.keep("first", false)
   withdraw(refused)
   expect next_visit() == "second"
 }
 
 test "work comes after another tab's, even if it hasn't heard of that yet" {
-  var first = Keeper("z"), second = Keeper("a")
-  unheard = first.take_turn()
+  var first = SharedStorage("z"), second = SharedStorage("a")
+  unheard = first.log_work()
   withdraw(unheard)
   _ = tasks.sleep(5ms)
-  confirm(second.take_turn())
-  _ = Storage.set(:local, turn_key(unheard), "sure")
+  confirm(second.log_work())
+  _ = Storage.set(:local, work_key(unheard), "sure")
   second.keep("second", true)
   first.keep("first", true)
   expect next_visit() == "second"
@@ -122,11 +127,11 @@ test "what an earlier version left under each kind of key still means the same" 
   }
 
   expect next_visit() == "second's"
-  withdraw(Turn { number: 2, tab: "second" })
+  withdraw(Work { number: 2, tab: "second" })
   expect next_visit() == "first's"
 
   // The first tab's work is sure, so keeping its harvest clears the other's away.
-  var first = Keeper("first")
+  var first = SharedStorage("first")
   first.keep("first's, later", true)
   expect Storage.keys(:local).sorted() == ["harvest", "harvest.edition", "harvest.turn.1.first"]
 }
