@@ -112,7 +112,7 @@ test "New harvest replaces what's kept, even if there's no room to keep the new 
   expect not tab.is_visible(question)
 }
 
-test "the breeze is kept without being work to lose, and Close up and Sound start afresh" {
+test "the breeze is kept without being progress to lose, and Close up and Sound start afresh" {
   set_time_limit(240s)
   tab = open_small_page()
   tab.click("Close up")

@@ -1,6 +1,5 @@
 // The world that's on the page, and what's being done to it.
 import browser
-import ./shared_storage
 import ./keeping
 import ./notices { Notice }
 import ./rules/advice { advise }
@@ -23,12 +22,10 @@ pub var breeze: Breeze = keeping.found?.breeze else first_breeze
 pub var last_chore: Chore? = none
 pub var waiting = Queue()
 
+// Whether a chore has begun on this harvest, or a hand has taken hold of anything.
 var has_begun = keeping.found?.has_begun else false
 var drag: Drag? = none
 var playing: Playing? = none
-
-// Whether anything has changed since the harvest was last kept.
-var needs_keeping = keeping.found is none
 
 // The world moves in whole ticks, so that it's the same at any frame rate. This is the time left
 // over.
@@ -39,7 +36,7 @@ pub live in_sack = @world.count(:sack)
 pub live chore = if @world.is_pouring() { @last_chore } else { @playing?.press.chore }
 pub live advice = advise(@world)
 pub live outcome = verdict(@world)
-pub live has_work_to_lose = @has_begun and not (@outcome?.is_perfect() else false)
+pub live has_progress_to_lose = @has_begun and not (@outcome?.is_perfect() else false)
 
 // A chore that could be playing never takes up a place in the queue.
 tested claim @waiting.presses.is_empty()
@@ -57,14 +54,13 @@ pub fn start_over() {
   @drag = none
   @playing = none
   @waiting = Queue()
-  shared_storage.forget()
-  note_change()
+  keeping.note_new_harvest()
   notices.clear()
 }
 
 pub fn set_breeze(strength: Breeze) {
   @breeze = strength
-  note_change()
+  keeping.note_work()
 }
 
 // A move that's cut short throws grain everywhere, so a chore waits for those before it.
@@ -74,13 +70,13 @@ pub fn ask_for(wanted: Chore) {
   press = Press { chore: wanted, work: keeping.log_work() }
   if not @waiting.join(press) { refuse(press, :too_many) }
   start_next_chore()
-  if not is_idle() { @needs_keeping = true }
+  note_any_motion()
 }
 
 // A person's own hands take over from any chore.
 pub fn grab(target: Target, point: Vector) {
-  note_work(target.chore())
-  note_change()
+  mark_begun(target.chore())
+  keeping.note_work()
   @drag = Drag(target, point)
   @playing = none
   @waiting = Queue()
@@ -100,7 +96,7 @@ pub fn advance(seconds: F64) {
   // Playing out what a tab already had isn't work.
   claim keeping.log_work never called
 
-  if not is_idle() { @needs_keeping = true }
+  note_any_motion()
   @spare_seconds += seconds
   while @spare_seconds >= tick_seconds {
     @spare_seconds -= tick_seconds
@@ -109,21 +105,25 @@ pub fn advance(seconds: F64) {
     start_next_chore()
   }
 
-  if @needs_keeping and is_idle() { keep() }
+  if keeping.has_changed and is_idle() { keep() }
 }
 
 fn is_idle() -> Bool { @playing is none and @drag is none and @world.is_at_rest() }
 
+// The harvest goes on changing for as long as the page isn't idle.
+fn note_any_motion() {
+  if not is_idle() { keeping.note_change() }
+}
+
 // This takes about as long as a frame, so it waits until the page is idle or out of sight.
 fn keep() {
   keeping.keep(Snapshot { world: @world, breeze: @breeze, has_begun: @has_begun })
-  @needs_keeping = false
 }
 
 // A phone may throw away a hidden page without another word.
 task keep_on_leaving {
-  document.on_visibilitychange(_ => if @needs_keeping and not Window.is_visible() { keep() })
-  window.on_pagehide(_ => if @needs_keeping { keep() })
+  document.on_visibilitychange(_ => if keeping.has_changed and not Window.is_visible() { keep() })
+  window.on_pagehide(_ => if keeping.has_changed { keep() })
   await until false
 }
 
@@ -145,24 +145,18 @@ fn start_next_chore() {
 }
 
 fn begin(press: Press) {
-  note_work(press.chore)
-  shared_storage.confirm(press.work)
+  mark_begun(press.chore)
+  keeping.confirm(press.work)
 }
 
 fn refuse(press: Press, notice: Notice) {
   notices.give(notice)
-  shared_storage.withdraw(press.work)
+  keeping.withdraw(press.work)
 }
 
-fn note_work(done: Chore?) {
+fn mark_begun(done: Chore?) {
   @has_begun = true
   @last_chore = done
-}
-
-// This is for work that can't be refused.
-fn note_change() {
-  @needs_keeping = true
-  shared_storage.confirm(keeping.log_work())
 }
 
 // Fill and Bag hold their turn until everything has come down, and only then judge the tray.

@@ -8,7 +8,7 @@ import ./viewpoint
 action start_over() {
   skip if running
 
-  if session.has_work_to_lose {
+  if session.has_progress_to_lose {
     detail = "The sack, the tray and everything on the ground will be cleared away."
     if not await dialog.confirm("Start a new harvest?", detail: detail, accept: "Start over") {
       return
