@@ -6,26 +6,34 @@ import ./rules/advice { advise }
 import ./rules/air { Breeze }
 import ./rules/body { tick_seconds }
 import ./rules/dragging { Drag, Target }
-import ./rules/snapshot { Snapshot }
 import ./rules/moves { Chore, Move, plan }
 import ./rules/queue { Press, Queue }
+import ./rules/snapshot { Snapshot }
 import ./rules/vector { Vector }
 import ./rules/verdict { verdict }
 import ./rules/world { Grip, Refusal, World }
 
 const first_breeze = 5
 
-data Playing { press: Press, move: Move, since: F64 }
+// What the hands are doing. They're free during a pour, which the world does by itself.
+type Hands =
+  | free
+  | dragging(Drag)
+  | playing(chore: Chore, move: Move, since: F64)
+  // Fill and Bag hold their turn until everything has come down, and only then judge the tray.
+  | waiting_to_pour(Press)
 
 pub var world = keeping.found?.world else new_world()
 pub var breeze: Breeze = keeping.found?.breeze else first_breeze
-pub var last_chore: Chore? = none
 pub var waiting = Queue()
+
+// The chore that was last begun, by its button or by hand, for the coach to explain.
+pub var last_chore: Chore? = none
 
 // Whether a chore has begun on this harvest, or a hand has taken hold of anything.
 var has_begun = keeping.found?.has_begun else false
-var drag: Drag? = none
-var playing: Playing? = none
+
+var hands = Hands.free
 
 // The world moves in whole ticks, so that it's the same at any frame rate. This is the time left
 // over.
@@ -33,16 +41,25 @@ var spare_seconds = 0.0
 
 pub live in_tray = @world.count(:tray)
 pub live in_sack = @world.count(:sack)
-pub live chore = if @world.is_pouring() { @last_chore } else { @playing?.press.chore }
+pub live chore = chore_under_way(@hands, @world)
 pub live advice = advise(@world)
 pub live outcome = verdict(@world)
 pub live has_progress_to_lose = @has_begun and not (@outcome?.is_perfect() else false)
 
 // A chore that could be playing never takes up a place in the queue.
-tested claim @waiting.presses.is_empty()
-  or @playing is not none
-  or @drag is not none
-  or @world.is_pouring()
+tested claim @waiting.presses.is_empty() or @hands is not :free or @world.is_pouring()
+
+fn chore_under_way(hands: Hands, world: World) -> Chore? {
+  if world.is_pouring() {
+    return if world.is_bagging() { :bag } else { :fill }
+  }
+
+  match hands {
+    :playing(chore, _, _) => chore
+    :waiting_to_pour(press) => press.chore
+    :free | :dragging(_) => none
+  }
+}
 
 fn new_world() -> World { World(Random.below(1_000_000)) }
 
@@ -51,8 +68,7 @@ pub fn start_over() {
   @breeze = first_breeze
   @has_begun = false
   @last_chore = none
-  @drag = none
-  @playing = none
+  @hands = :free
   @waiting = Queue()
   keeping.note_new_harvest()
   notices.clear()
@@ -77,17 +93,16 @@ pub fn ask_for(wanted: Chore) {
 pub fn grab(target: Target, point: Vector) {
   mark_begun(target.chore())
   keeping.note_work()
-  @drag = Drag(target, point)
-  @playing = none
+  @hands = :dragging(Drag(target, point))
   @waiting = Queue()
 }
 
 pub fn drag_to(point: Vector) {
-  if edit @drag is some(drag) { drag.move_to(point) }
+  if edit @hands is :dragging(drag) { drag.move_to(point) }
 }
 
 pub fn let_go() {
-  if edit @drag is some(drag) { drag.let_go() }
+  if edit @hands is :dragging(drag) { drag.let_go() }
 }
 
 pub fn advance(seconds: F64) {
@@ -100,7 +115,7 @@ pub fn advance(seconds: F64) {
   @spare_seconds += seconds
   while @spare_seconds >= tick_seconds {
     @spare_seconds -= tick_seconds
-    grip = if @world.is_pouring() { Grip.nothing } else { dragged_grip() else played_grip() }
+    grip = if @world.is_pouring() { Grip.nothing } else { next_grip() }
     @world.tick(grip, @breeze)
     start_next_chore()
   }
@@ -108,7 +123,19 @@ pub fn advance(seconds: F64) {
   if keeping.has_changed and is_idle() { keep() }
 }
 
-fn is_idle() -> Bool { @playing is none and @drag is none and @world.is_at_rest() }
+// The hands are free again once a drag or a move is over.
+fn next_grip() -> Grip {
+  grip: Grip? = match edit @hands {
+    :dragging(drag) => drag.next_grip()
+    :playing(_, move, since) => move.grip_at(@world.seconds - since)
+    :free | :waiting_to_pour(_) => Grip.nothing
+  }
+
+  if grip is none { @hands = :free }
+  grip else :nothing
+}
+
+fn is_idle() -> Bool { @hands is :free and @world.is_at_rest() }
 
 // The harvest goes on changing for as long as the page isn't idle.
 fn note_any_motion() {
@@ -127,21 +154,48 @@ task keep_on_leaving {
   await until false
 }
 
-// If the hands are free, they take up the first waiting chore that has something to work on.
+// Goes through the chores in order, until one is under way or has to wait.
 fn start_next_chore() {
+  while not @world.is_pouring() {
+    match @hands {
+      :free => {
+        press = @waiting.next() else return
+        if press.chore is :fill | :bag { @hands = :waiting_to_pour(press) } else { play(press) }
+      }
+      :waiting_to_pour(press) if @world.has_come_down() => {
+        @hands = :free
+        pour(press)
+      }
+      else => return
+    }
+  }
+}
+
+fn play(press: Press) {
   claim after plan(_, _) returned none { notices.give called }
 
-  try_to_pour()
-  while @playing is none and @drag is none and not @world.is_pouring() {
-    press = @waiting.next() else return
-    move = plan(press.chore, @world) else {
-      refuse(press, excuse(press.chore))
-      continue
-    }
-
-    @playing = Playing { press, move, since: @world.seconds }
-    if move == :wait_to_pour { try_to_pour() } else { begin(press) }
+  move = plan(press.chore, @world) else {
+    refuse(press, excuse(press.chore))
+    return
   }
+
+  @hands = :playing(press.chore, move, @world.seconds)
+  begin(press)
+}
+
+fn pour(press: Press) {
+  proved require @world.has_come_down()
+  claim after World.begin_filling(_) failed _ { notices.give called }
+  claim after World.begin_bagging(_) failed _ { notices.give called }
+
+  {
+    if press.chore == :fill { @world.begin_filling() } else { @world.begin_bagging() }
+  } catch refusal {
+    refuse(press, notice_for(refusal))
+    return
+  }
+
+  begin(press)
 }
 
 fn begin(press: Press) {
@@ -159,25 +213,6 @@ fn mark_begun(done: Chore?) {
   @last_chore = done
 }
 
-// Fill and Bag hold their turn until everything has come down, and only then judge the tray.
-fn try_to_pour() {
-  claim after World.begin_filling(_) failed _ { notices.give called }
-  claim after World.begin_bagging(_) failed _ { notices.give called }
-
-  current = @playing else return
-  if current.move != :wait_to_pour or not @world.has_come_down() { return }
-  press = current.press
-  @playing = none
-  {
-    if press.chore == :fill { @world.begin_filling() } else { @world.begin_bagging() }
-  } catch refusal {
-    refuse(press, notice_for(refusal))
-    return
-  }
-
-  begin(press)
-}
-
 table notice_for(refusal: Refusal) -> Notice {
   :no_basket      => :no_basket
   :no_room        => :no_room
@@ -185,24 +220,8 @@ table notice_for(refusal: Refusal) -> Notice {
   :too_dirty      => :too_dirty
 }
 
-// Only scooping and picking can have no move.
+// Only scooping and picking can find nothing to work on.
 fn excuse(wanted: Chore) -> Notice {
   if wanted == :scoop { return :bare_ground }
   if @in_tray.stones == 0 { :no_stones } else { :buried_stones }
-}
-
-fn dragged_grip() -> Grip? {
-  if edit @drag is some(drag) {
-    if drag.next_grip() is some(grip) { return grip }
-  }
-
-  @drag = none
-  none
-}
-
-fn played_grip() -> Grip {
-  current = @playing else return :nothing
-  if current.move.grip_at(@world.seconds - current.since) is some(grip) { return grip }
-  @playing = none
-  :nothing
 }

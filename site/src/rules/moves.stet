@@ -13,9 +13,9 @@ pub type Move =
   | rub(x: F64, tops: List<F64>)
   | pick(stones: List<Int>)
   | scoop(patch: F64)
-  | wait_to_pour
 
-// The move that does a chore, or none if there's nothing to do it to.
+// The move that does a chore, or none if there's nothing to do it to. Fill and Bag never have one,
+// since the world does the pouring.
 pub fn plan(chore: Chore, world: World) -> Move? {
   x = world.tray.position.x
   match chore {
@@ -24,7 +24,7 @@ pub fn plan(chore: Chore, world: World) -> Move? {
     :rub => :rub(x, heap_tops(world))
     :scoop => :scoop(try richest_patch(world))
     :pick => if world.loose_stones().is_empty() { none } else { :pick(world.loose_stones()) }
-    :fill | :bag => :wait_to_pour
+    :fill | :bag => none
   }
 }
 
@@ -36,8 +36,6 @@ pub fn Move.grip_at(self, seconds: F64) -> Grip? {
     :rub(x, tops) => rub(x, tops, seconds)
     :scoop(patch) => scoop(patch, seconds)
     :pick(stones) => :stone(try stones.get((seconds / 0.3).to_int_clamped()))
-    // This lasts until everything has come down, and then the world does the pouring.
-    :wait_to_pour => :nothing
   }
 }
 
