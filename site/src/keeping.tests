@@ -2,7 +2,7 @@ import test_tabs { BrowserTab, TestColor, css, open_blank_tab, wait }
 import ./shared_storage { harvest_key }
 import ./rules/vector { xy }
 import ./visiting {
-  counted, expect_new_harvest, floor, follow_coach, follow_coach_to, is_drawn, on_screen,
+  counted, cursor_of, expect_new_harvest, floor, follow_coach, follow_coach_to, is_drawn, on_screen,
   open_small_page, point, reload, shown, wait_for_rest,
 }
 
@@ -175,7 +175,7 @@ test "a page that's hidden with its scoop in hand is kept, and the scoop is let 
   first.hide()
 
   tab = open_small_page()
-  expect counted_grit(tab)[..2] == [in_tray, in_scoop] and tab.count(css(".holding")) == 0
+  expect counted_grit(tab)[..2] == [in_tray, in_scoop] and cursor_of(tab) != "grabbing"
   wait_for_rest(tab)
   expect counted_grit(tab)[..2] == [in_tray + in_scoop, 0]
 }

@@ -10,7 +10,3 @@ canvas {
   touch-action: none;
   user-select: none;
 }
-
-.can-grab { cursor: grab }
-.can-pick { cursor: pointer }
-.holding { cursor: grabbing }

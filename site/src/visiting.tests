@@ -50,6 +50,12 @@ pub fn point(tab: BrowserTab, x: F64, y: F64) {
   tab.point_at(floor(), pixel.x, pixel.y)
 }
 
+// The browser's name for the cursor over the picture.
+pub fn cursor_of(tab: BrowserTab) -> Text {
+  style = tab.attribute(floor(), "style") else panic("the picture always names its cursor")
+  style.replace("cursor:", "").replace(";", "").trim()
+}
+
 // The rows of Count, whose columns are the tray, the air or scoop, the ground, the baskets, the
 // sack, the total, and the total at the start.
 pub fn counted(tab: BrowserTab) -> List<Text> {
