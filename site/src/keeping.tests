@@ -1,6 +1,6 @@
 import test_tabs { BrowserTab, TestColor, css, open_blank_tab, wait }
-import ./shared_storage { harvest_key }
 import ./rules/vector { xy }
+import ./shared_storage { harvest_key }
 import ./visiting {
   counted, cursor_of, expect_new_harvest, floor, follow_coach, follow_coach_to, is_drawn, on_screen,
   open_small_page, point, reload, shown, wait_for_rest,

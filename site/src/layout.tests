@@ -1,13 +1,13 @@
 // What lies over the picture has to keep clear of it, and of each other, in a window of any size.
 import test_tabs { BoundingBox, BrowserTab, css, open_blank_tab, wait }
-import ./shared_storage { harvest_key }
 import ./picture/camera { Camera, close_up, whole_floor }
 import ./picture/tools { mitt_reach }
-import ./rules/snapshot { Snapshot }
 import ./rules/mitt { peg }
 import ./rules/playing { do_chore, tray_of }
+import ./rules/snapshot { Snapshot }
 import ./rules/tray { home }
 import ./rules/vector { xy }
+import ./shared_storage { harvest_key }
 import ./visiting { floor, reload, shown, wait_for_rest }
 
 with test_tabs

@@ -1,7 +1,7 @@
 import random
 import test_tabs { BoundingBox, BrowserTab, css, wait }
-import ./picture/basket
 import ./picture/camera { close_up }
+import ./picture/woven_tray
 import ./rules/tray { home }
 import ./rules/vector { xy }
 import ./visiting { floor, open_page, open_small_page }
@@ -23,8 +23,8 @@ fn open_phone(width: Int, height: Int) -> BrowserTab {
 fn is_tray_covered(tab: BrowserTab) -> Bool {
   stage = tab.bounding_box(floor())
   camera = close_up(xy(stage.width, stage.height), home.x)
-  corner = camera.to_screen(home + xy(-basket.reach.x, basket.reach.y))
-  size = xy(2.0 * basket.reach.x, basket.reach.y + 14.0) * camera.scale
+  corner = camera.to_screen(home + xy(-woven_tray.reach.x, woven_tray.reach.y))
+  size = xy(2.0 * woven_tray.reach.x, woven_tray.reach.y + 14.0) * camera.scale
   tray = BoundingBox { x: corner.x, y: corner.y, width: size.x, height: size.y }
   tab.bounding_boxes(css(".toast")).any(box => box.overlaps(tray))
 }

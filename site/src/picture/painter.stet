@@ -7,7 +7,6 @@ import ../rules/pour { Vessel }
 import ../rules/tray { Tray, rim }
 import ../rules/vector { xy }
 import ../rules/world { World }
-import ./basket
 import ./layers { layer_of }
 import ./pen { Pen, oval, stroke }
 import ./pieces { PieceStamps }
@@ -15,6 +14,7 @@ import ./stamp { Stamp }
 import ./tools
 import ./vessels { VesselStamps }
 import ./windmarks
+import ./woven_tray
 
 // Its stamps suit a camera with this `scale`.
 pub type Painter {
@@ -31,8 +31,8 @@ pub fn Painter.new(scale: F64) -> Painter {
   Painter {
     scale,
     pieces: PieceStamps(scale),
-    tray_inside: Stamp(basket.reach, scale, basket.paint_inside),
-    tray_edge: Stamp(basket.reach, scale, basket.paint_edge),
+    tray_inside: Stamp(woven_tray.reach, scale, woven_tray.paint_inside),
+    tray_edge: Stamp(woven_tray.reach, scale, woven_tray.paint_edge),
     mitt: Stamp(tools.mitt_reach, scale, tools.paint_mitt),
     scoop: Stamp(tools.scoop_reach, scale, tools.paint_scoop),
     vessels: Vessel.all.map(vessel => VesselStamps(vessel, scale)),

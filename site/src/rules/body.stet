@@ -24,6 +24,12 @@ pub data Body {
   scuffing: F64 = 0.0,
 }
 
+// A tick uses no random numbers, so a pour scatters its pieces by the angles that they happen to
+// lie at. These two turn at different odd rates, so that they have little to do with each other, or
+// with the plain angle that sets a piece's speed.
+pub fn Body.scatter_angle(self) -> F64 { @angle * 11.0 }
+pub fn Body.second_scatter_angle(self) -> F64 { @angle * 17.0 }
+
 // Whether two bodies have the same weight and size.
 pub spec fn same_build(a: Body, b: Body) -> Bool {
   a.milligrams == b.milligrams and identical(a.radius, b.radius)

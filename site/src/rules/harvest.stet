@@ -55,7 +55,7 @@ pub fn mixed_kinds(lot: Lot, edit rng: Rng) -> List<Kind> {
 }
 
 // Makes a body for each piece, and lays them loosely in the tray, in rows from the floor up.
-pub fn fill_tray(kinds: [Kind], edit rng: Rng) -> List<Body> {
+pub fn deal_into_tray(kinds: [Kind], edit rng: Rng) -> List<Body> {
   claim result.size == kinds.size and every body in result { body.place == :tray }
 
   tray = Tray {}
@@ -76,7 +76,7 @@ pub fn fill_tray(kinds: [Kind], edit rng: Rng) -> List<Body> {
 }
 
 // Makes a body for each piece of a lot that waits in a basket.
-pub fn fill_basket(lot: Lot, kinds: [Kind], edit rng: Rng) -> List<Body> {
+pub fn deal_into_basket(lot: Lot, kinds: [Kind], edit rng: Rng) -> List<Body> {
   claim result.size == kinds.size and every body in result { body.place == lot.place }
 
   var bodies = List<Body>()

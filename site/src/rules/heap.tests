@@ -24,7 +24,7 @@ fn mean_height(bodies: [Body], smallest: F64, largest: F64) -> F64 {
 test "a heap that's left alone comes to rest, with nothing lost and its stones still buried" {
   var rng = random.new(each(1, 2))
   kinds = harvest.mixed_kinds(:good_wheat, edit rng)
-  var bodies = harvest.fill_tray(kinds, edit rng)
+  var bodies = harvest.deal_into_tray(kinds, edit rng)
   shake(edit bodies, 0.0)
   expect count_in(:tray, kinds, bodies)
     == Tally { kernels: 360, coated: 40, husks: 170, grit: 60, stones: 5 }
@@ -35,7 +35,7 @@ test "a heap that's left alone comes to rest, with nothing lost and its stones s
 test "jiggling lifts the stones, and sifts grit through the weave" {
   var rng = random.new(each(1, 2))
   kinds = harvest.mixed_kinds(:good_wheat, edit rng)
-  var bodies = harvest.fill_tray(kinds, edit rng)
+  var bodies = harvest.deal_into_tray(kinds, edit rng)
   shake(edit bodies, 18.0)
   expect mean_height(bodies, 6.0, 20.0) > mean_height(bodies, 2.0, 6.0) + 15.0
   expect count_in(:air, kinds, bodies).grit > 20
@@ -44,7 +44,7 @@ test "jiggling lifts the stones, and sifts grit through the weave" {
 test "it's size that sorts a heap, whichever pieces are the heavier" {
   large_milligrams = each(1, 1000)
   var rng = random.new(3)
-  var bodies = harvest.fill_tray(List.filled(400, Kind.kernel), edit rng)
+  var bodies = harvest.deal_into_tray(List.filled(400, Kind.kernel), edit rng)
   for i, edit body in bodies {
     (body.radius, body.milligrams) = if i % 4 == 0 { (4.5, large_milligrams) } else { (2.5, 40) }
   }

@@ -89,7 +89,8 @@ pub fn Pour.empty_basket(self, tray: Tray, edit bodies: [Body]) {
 }
 
 fn tip_out(edit body: Body, lip: Vector, tray: Tray) {
-  body.position = lip + xy(14.0 * (body.angle * 11.0).sin(), 4.0 * (body.angle * 17.0).sin())
+  body.position =
+    lip + xy(14.0 * body.scatter_angle().sin(), 4.0 * body.second_scatter_angle().sin())
   body.velocity = tray.velocity + xy(30.0 + 50.0 * body.angle.sin(), -140.0)
   body.place = :air
 }
@@ -132,7 +133,7 @@ fn slid(spot: Vector, distance: F64) -> Vector {
 
 // The stream is out of the wind, and draws in toward the sack's mouth.
 fn run_down(edit body: Body, mouth: Vector) {
-  aim = mouth.x + 20.0 * (body.angle * 11.0).sin()
+  aim = mouth.x + 20.0 * body.scatter_angle().sin()
   body.velocity = xy(9.0 * (aim - body.position.x), body.velocity.y - gravity * tick_seconds)
   body.position += body.velocity * tick_seconds
   if body.position.y <= mouth.y { body.place = :sack }

@@ -1,4 +1,5 @@
-// When a pour may begin. Beginning one moves no piece, which is left to the ticks that follow.
+// Fill and Bag as a whole: when each may begin, and what it has done once it's over. Beginning one
+// moves no piece, which is left to the ticks that follow.
 part of world
 
 pub type Refusal = no_basket | no_room | nothing_to_bag | too_dirty
@@ -11,16 +12,6 @@ const least_purity = 950
 pub fn World.is_pouring(self) -> Bool { @pour is not none }
 
 pub fn World.is_bagging(self) -> Bool { @pour?.vessel == :sack }
-
-// Whether nothing is on its way anywhere, so that the tray can be judged.
-pub fn World.has_come_down(self) -> Bool {
-  claim result
-    == (@pour is none and every body in @bodies { body.place is not :air | :scoop | :stream })
-
-  not @is_pouring() and not @bodies.any(body => body.place is :air | :scoop)
-}
-
-pub fn World.is_at_rest(self) -> Bool { @heap.is_at_rest() and @has_come_down() }
 
 pub fn World.next_basket(self) -> Vessel? {
   if @count(:first_basket).total() > 0 { return :first_basket }
@@ -113,13 +104,4 @@ spec fn has_bagged(before: World, after: World) -> Bool {
     (after.bodies[i].place == :sack) == (was.place is :tray | :sack)
       and after.bodies[i].place != :tray
   }
-}
-
-// The heap rides with the tray and isn't jostled, and nothing else is on the move.
-fn World.go_on_bagging(edit self, pour: Pour) {
-  proved require pour.vessel == :sack and @is_bagging()
-
-  pour.empty_tray(edit @tray, edit @bodies)
-  @heap = Heap()
-  @pour = pour.after_tick(@bodies)
 }

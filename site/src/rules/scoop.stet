@@ -67,7 +67,7 @@ pub fn Scoop.finish(edit self, tray: Tray, edit bodies: [Body]) {
 }
 
 fn Scoop.pour(self, edit body: Body) {
-  body.position = @position + xy(-42.0, -20.0) + heading(body.angle * 11.0) * 7.0
+  body.position = @position + xy(-42.0, -20.0) + heading(body.scatter_angle()) * 7.0
   body.velocity = xy(-60.0 + 40.0 * body.angle.sin(), -40.0)
   take_off(edit body)
 }

@@ -58,12 +58,12 @@ pub fn World.new(seed: Int) -> World {
 
 // A bare floor, a tray in which these pieces have come to rest, and these lots in their baskets.
 pub fn World.dealing(take kinds: List<Kind>, waiting: [Lot], edit rng: Rng) -> World {
-  var bodies = harvest.fill_tray(kinds, edit rng), heap = Heap()
+  var bodies = harvest.deal_into_tray(kinds, edit rng), heap = Heap()
   for _ in 0..settling_ticks { heap.tick(edit bodies, Tray {}) }
 
   for lot in waiting {
     more = harvest.mixed_kinds(lot, edit rng)
-    bodies.append(harvest.fill_basket(lot, more, edit rng))
+    bodies.append(harvest.deal_into_basket(lot, more, edit rng))
     kinds.append(more)
   }
 
@@ -80,6 +80,16 @@ pub fn World.count(self, place: Place) -> Tally {
 
   count_in(place, @stock.kinds, @bodies)
 }
+
+// Whether nothing is on its way anywhere, so that the tray can be judged.
+pub fn World.has_come_down(self) -> Bool {
+  claim result
+    == (@pour is none and every body in @bodies { body.place is not :air | :scoop | :stream })
+
+  not @is_pouring() and not @bodies.any(body => body.place is :air | :scoop)
+}
+
+pub fn World.is_at_rest(self) -> Bool { @heap.is_at_rest() and @has_come_down() }
 
 pub fn World.tick(edit self, grip: Grip, breeze: Breeze) {
   proved require @allows(grip)
@@ -219,6 +229,15 @@ pub fn World.tick(edit self, grip: Grip, breeze: Breeze) {
 
   move_pieces(edit @bodies, edit @heap, @tray, @air, @pour)
   if @pour is some(pour) { @pour = pour.after_tick(@bodies) }
+}
+
+// The heap rides with the tray and isn't jostled, and nothing else is on the move.
+fn World.go_on_bagging(edit self, pour: Pour) {
+  proved require pour.vessel == :sack and @is_bagging()
+
+  pour.empty_tray(edit @tray, edit @bodies)
+  @heap = Heap()
+  @pour = pour.after_tick(@bodies)
 }
 
 fn move_pieces(edit bodies: [Body], edit heap: Heap, tray: Tray, air: Air, pour: Pour?) {
