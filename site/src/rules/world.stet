@@ -91,11 +91,14 @@ pub fn World.has_come_down(self) -> Bool {
 
 pub fn World.is_at_rest(self) -> Bool { @heap.is_at_rest() and @has_come_down() }
 
+// The claims come in six groups, each under the rule of README.md that it upholds.
 pub fn World.tick(edit self, grip: Grip, breeze: Breeze) {
   proved require @allows(grip)
+
+  // 1. Only rubbing makes a piece.
+
   claim if grip is not :mitt(_) { identical(@stock, old @stock) }
   claim @stock.dealt == old @stock.dealt
-  claim never uses Random
 
   // The kernels that are freed are just those whose coats the mitt presses and wears through, while
   // it's on the heap. Each loses its coat's weight and thickness, and the only new pieces are a
@@ -118,14 +121,15 @@ pub fn World.tick(edit self, grip: Grip, breeze: Breeze) {
 
   claim weight_of(@bodies) == weight_of(old @bodies)
 
-  // Waving the mitt in the air isn't rubbing, and makes no piece.
-  claim if @bodies.size != old @bodies.size { @mitt.is_on_heap(old @bodies) }
-
   // A piece keeps its kind, weight and size, unless it's a coated kernel that's been freed.
   claim every i, was in old @bodies {
     is_freed(old @stock, @stock, i)
       or (@stock.kinds[i] == (old @stock).kinds[i] and same_build(@bodies[i], was))
   }
+
+  // 2. Where a piece lands follows from its own weight, size and motion.
+
+  claim never uses Random
 
   // Nothing but the air and the tray's mouth acts on a piece in flight.
   claim every i, was in old @bodies {
@@ -143,7 +147,8 @@ pub fn World.tick(edit self, grip: Grip, breeze: Breeze) {
     }
   }
 
-  // A lifted scoop gains no piece, and drops none.
+  // 3. A lifted scoop gains no piece, and drops none.
+
   claim every i, was in old @bodies {
     if grip is :scoop(spot) and spot.y >= 100.0 {
       (@bodies[i].place == :scoop) == (was.place == :scoop)
@@ -154,6 +159,52 @@ pub fn World.tick(edit self, grip: Grip, breeze: Breeze) {
   claim every i, was in old @bodies {
     if grip is :scoop(_) and was.place == :scoop { @bodies[i].place == :scoop }
   }
+
+  // 4. The purity shown is an exact count of the tray.
+
+  // The tray's count doesn't lag behind a piece that comes in or goes out.
+  claim every body in @bodies {
+    if body.place == :air { not @tray.catches(body) }
+  }
+
+  claim every body in @bodies {
+    if body.place == :tray { not @tray.has_lost(body) }
+  }
+
+  // Nothing stops counting while it lies in the tray, unless it fits the weave or has been picked.
+  claim every i, was in old @bodies {
+    if was.place == :tray and @bodies[i].place != :tray {
+      @tray.lets_out(@bodies[i]) or (grip == :stone(i) and @stock.kinds[i] == :stone)
+    }
+  }
+
+  // The tray can't move off and leave its heap hanging.
+  claim if @heap.is_at_rest() { identical(@tray.position, old @tray.position) }
+
+  // 5. The sack gains exactly what the tray held.
+
+  // While the tray is bagged, its pieces can go nowhere but toward the sack, and no other can join
+  // them. That doesn't end until they're all in.
+  claim every i, was in old @bodies {
+    if old @is_bagging() { is_bound_for_sack(@bodies[i]) == is_bound_for_sack(was) }
+  }
+
+  claim every body in @bodies {
+    if old @is_bagging() and not @is_bagging() and is_bound_for_sack(body) { body.place == :sack }
+  }
+
+  // What's in the sack is there for good, and a basket is only touched by its own pour.
+  claim every i, was in old @bodies {
+    is_stored = was.place is :sack | :first_basket | :second_basket
+    if was.place == :sack or (is_stored and (old @pour)?.vessel.place != was.place) {
+      identical(@bodies[i], was) and @stock.kinds[i] == (old @stock).kinds[i]
+    }
+  }
+
+  // A tick can end a pour, but never begins one.
+  claim @pour is none or @pour?.vessel == (old @pour)?.vessel
+
+  // 6. Every piece is in exactly one place. The rules above rely on these ways in and out too.
 
   // A piece that changes place has been caught by the tray, has come down to the ground, or has
   // been scooped off it, unless it has taken to the air.
@@ -171,47 +222,7 @@ pub fn World.tick(edit self, grip: Grip, breeze: Breeze) {
     }
   }
 
-  // Nothing stops counting while it lies in the tray, unless it fits the weave or has been picked.
-  claim every i, was in old @bodies {
-    if was.place == :tray and @bodies[i].place != :tray {
-      @tray.lets_out(@bodies[i]) or (grip == :stone(i) and @stock.kinds[i] == :stone)
-    }
-  }
-
-  // What's in the sack is there for good, and a basket is only touched by its own pour.
-  claim every i, was in old @bodies {
-    is_stored = was.place is :sack | :first_basket | :second_basket
-    if was.place == :sack or (is_stored and (old @pour)?.vessel.place != was.place) {
-      identical(@bodies[i], was) and @stock.kinds[i] == (old @stock).kinds[i]
-    }
-  }
-
   claim every i in old @bodies.size..@bodies.size { @bodies[i].place is :tray | :air }
-
-  // While the tray is bagged, its pieces can go nowhere but toward the sack, and no other can join
-  // them. That doesn't end until they're all in.
-  claim every i, was in old @bodies {
-    if old @is_bagging() { is_bound_for_sack(@bodies[i]) == is_bound_for_sack(was) }
-  }
-
-  claim every body in @bodies {
-    if old @is_bagging() and not @is_bagging() and is_bound_for_sack(body) { body.place == :sack }
-  }
-
-  // A tick can end a pour, but never begins one.
-  claim @pour is none or @pour?.vessel == (old @pour)?.vessel
-
-  // The tray's count doesn't lag behind a piece that comes in or goes out.
-  claim every body in @bodies {
-    if body.place == :air { not @tray.catches(body) }
-  }
-
-  claim every body in @bodies {
-    if body.place == :tray { not @tray.has_lost(body) }
-  }
-
-  // The tray can't move off and leave its heap hanging.
-  claim if @heap.is_at_rest() { identical(@tray.position, old @tray.position) }
 
   @move_surroundings(grip, breeze)
   if @pour is some(pour) and pour.vessel == :sack {
