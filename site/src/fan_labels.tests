@@ -1,13 +1,12 @@
 import test_tabs { BrowserTab, css, role, wait }
 import ./picture/tools { scoop_reach }
 import ./rules/scoop { resting_place }
-import ./visiting { floor, on_screen, open_page, open_small_page, point, shown }
+import ./visiting { floor, on_screen, open_small_page, open_window, point, shown }
 
 with test_tabs
 
 fn open_phone_on_a_fan() -> BrowserTab {
-  tab = open_page()
-  tab.resize(390, 800)
+  tab = open_window(390, 800)
   tab.click("Toss")
   tab.click("Toss")
   wait(9s)

@@ -1,8 +1,8 @@
 import test_tabs { BrowserTab, becomes_true, css, wait }
 import ./rules/vector { xy }
 import ./visiting {
-  counted, expect_new_harvest, floor, follow_coach, follow_coach_to, is_drawn, on_screen,
-  open_small_page, point, shown, tap, wait_for_rest,
+  counted, expect_new_harvest, figures_in, floor, follow_coach, follow_coach_to, is_drawn,
+  on_screen, open_small_page, point, shown, tap, wait_for_rest,
 }
 
 with test_tabs
@@ -105,7 +105,7 @@ fn level(tab: BrowserTab, x: F64) -> F64 {
 
 fn totals(rows: [Text]) -> List<Int> {
   rows.map(row => {
-    figures = row.words().list().filter_map(word => word.to_int())
+    figures = figures_in(row)
     expect figures[..5].sum() == figures[5]
     figures[5]
   })

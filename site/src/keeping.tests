@@ -1,9 +1,9 @@
-import test_tabs { BrowserTab, TestColor, css, open_blank_tab, wait }
+import test_tabs { BrowserTab, TestColor, css, wait }
 import ./rules/vector { xy }
 import ./shared_storage { harvest_key }
 import ./visiting {
-  counted, cursor_of, expect_new_harvest, floor, follow_coach, follow_coach_to, is_drawn, on_screen,
-  open_small_page, point, reload, shown, wait_for_rest,
+  colors_along, counted, cursor_of, expect_new_harvest, figures_in, follow_coach, follow_coach_to,
+  is_drawn, is_golden, open_small_page, open_window, point, reload, shown, wait_for_rest,
 }
 
 with test_tabs
@@ -19,8 +19,7 @@ fn toss(tab: BrowserTab) {
 
 // The colors along a line through the heap of a tray whose middle is at `x`.
 fn heap_colors(tab: BrowserTab, x: F64) -> List<TestColor> {
-  start = on_screen(tab, xy(x - 80.0, 140.0))
-  List.filled_by(24, i => tab.color_at(floor(), start.x + 3.0 * F64(i), start.y))
+  colors_along(tab, xy(x - 80.0, 140.0), 72)
 }
 
 test "a first visit and its reload show the same new harvest, with no notice and no question" {
@@ -83,11 +82,7 @@ test "a harvest that can't be read gives way to a new one, which is then kept" {
 
 test "in a browser whose storage is full, a toss and a jiggle play as usual" {
   set_time_limit(240s)
-  tab = open_blank_tab()
-  tab.resize(700, 500)
-  tab.set_storage_full(true)
-  tab.visit("/")
-  tab.set_frame_rate(10)
+  tab = open_window(700, 500, is_storage_full: true)
   toss(tab)
   tab.click("Jiggle")
   wait(4s)
@@ -204,7 +199,7 @@ fn counted_grit(tab: BrowserTab) -> List<Int> {
   tab.press_in("Count", "enter")
   row = tab.texts(css("tbody tr"))[3]
   tab.press("escape")
-  row.words().list().filter_map(word => word.to_int())
+  figures_in(row)
 }
 
 test "two tabs go on by themselves, and reloading the idle one gives the other's harvest" {
@@ -246,9 +241,6 @@ test "a tab that has given way is kept again once it's worked on" {
   reload(second)
   expect second.value("Breeze") == "3" and shown(second, :grit) == 60
 }
-
-// Only a plump kernel is this golden.
-fn is_golden(color: TestColor) -> Bool { color.r > 220 and color.b < 90 }
 
 test "a whole harvest is got in, with a reload at each lot, during a pour and at the verdict" {
   set_time_limit(15m)
@@ -317,10 +309,7 @@ const one_kernel: List<Text> = [
 
 test "a harvest of one kernel that an earlier version kept still opens, and can be bagged" {
   set_time_limit(120s)
-  tab = open_blank_tab()
-  tab.store(:local, "harvest", one_kernel.join(""))
-  tab.visit("/")
-  tab.set_frame_rate(10)
+  tab = open_window(700, 500, kept: one_kernel.join(""))
   expect tab.texts(css("#purity, #fraction")) == ["100.0% pure", "1 kernel in 1 piece"]
   expect tab.value("Breeze") == "7" and tab.count(css(".toast")) == 0
   tab.click("Bag")

@@ -1,45 +1,27 @@
 // What lies over the picture has to keep clear of it, and of each other, in a window of any size.
-import test_tabs { BoundingBox, BrowserTab, css, open_blank_tab, wait }
-import ./picture/camera { Camera, close_up, whole_floor }
+import test_tabs { BoundingBox, BrowserTab, css, wait }
+import ./picture/camera { Camera }
 import ./picture/tools { mitt_reach }
 import ./rules/mitt { peg }
 import ./rules/playing { do_chore, tray_of }
 import ./rules/snapshot { Snapshot }
 import ./rules/tray { home }
 import ./rules/vector { xy }
-import ./shared_storage { harvest_key }
-import ./visiting { floor, reload, shown, wait_for_rest }
+import ./visiting { camera_of, floor, is_inside, open_window, shown, wait_for_rest, window_box }
 
 with test_tabs
 
 const question = "Start a new harvest?"
 
-// A touch screen has the larger buttons.
-fn open_on_touch_screen(width: Int, height: Int) -> BrowserTab {
-  tab = open_blank_tab()
-  tab.add_touch_screen()
-  tab.resize(width, height)
-  tab.visit("/")
-  tab.set_frame_rate(10)
-  wait(200ms)
-  tab
-}
-
-fn camera_of(tab: BrowserTab, is_close: Bool) -> Camera {
-  stage = tab.bounding_box(floor())
-  pixels = xy(stage.width, stage.height)
-  if is_close { close_up(pixels, home.x) } else { whole_floor(pixels) }
-}
-
 test "on a small sideways phone, a finger on the mitt takes the mitt" {
   set_time_limit(240s)
   (width, height) = each((568, 320), (667, 331))
   is_close = each(true, false)
-  tab = open_on_touch_screen(width, height)
+  tab = open_window(width, height, has_touch_screen: true)
   if tab.attribute("Close up", "aria-pressed") != "{is_close}" { tab.tap("Close up") }
   tab.tap("Toss")
   wait_for_rest(tab)
-  seen_by = camera_of(tab, is_close)
+  seen_by = camera_of(tab, is_close: is_close)
   mitt = seen_by.to_screen(peg)
   tab.finger_down(floor(), mitt.x, mitt.y)
   tab.finger_up()
@@ -71,20 +53,11 @@ fn misfits(tab: BrowserTab, fits: fn(BoundingBox) -> Bool) -> Text {
       if max(width, height) < 568 { continue }
       tab.resize(width, height)
       wait(100ms)
-      if not fits(BoundingBox { x: 0.0, y: 0.0, width: F64(width), height: F64(height) }) {
-        found.add("{width}x{height} ")
-      }
+      if not fits(window_box(width, height)) { found.add("{width}x{height} ") }
     }
   }
 
   found
-}
-
-fn is_inside(box: BoundingBox, outer: BoundingBox) -> Bool {
-  outer.x <= box.x
-    and outer.y <= box.y
-    and box.x + box.width <= outer.x + outer.width
-    and box.y + box.height <= outer.y + outer.height
 }
 
 // The mitt with its loop. A browser gives a button a touch that's up to 16 pixels off, so the
@@ -97,9 +70,9 @@ fn room_for_mitt(seen_by: Camera) -> BoundingBox {
 
 test "in any window, the buttons are on the screen, at full size, and clear of the mitt" {
   set_time_limit(10m)
-  tab = open_on_touch_screen(568, 320)
+  tab = open_window(568, 320, has_touch_screen: true)
   wrong = misfits(tab, screen => {
-    mitts = [true, false].map(is_close => room_for_mitt(camera_of(tab, is_close)))
+    mitts = [true, false].map(is_close => room_for_mitt(camera_of(tab, is_close: is_close)))
     tab.bounding_boxes(css("button")).all(button => {
       is_inside(button, screen)
         and min(button.width, button.height) >= 36.0
@@ -115,9 +88,8 @@ test "in any window, either verdict is on the screen, and clear of everything el
   (husks, heading) = each((0, "Not a kernel lost"[..]), (1, "The harvest is in"))
   var world = tray_of(1, [(:kernel, 1000), (:husk, husks)])
   do_chore(edit world, :bag)
-  tab = open_on_touch_screen(568, 320)
-  tab.store(:local, harvest_key, Snapshot { world, breeze: 5, has_begun: true }.written())
-  reload(tab)
+  kept = Snapshot { world, breeze: 5, has_begun: true }.written()
+  tab = open_window(568, 320, has_touch_screen: true, kept: kept)
   expect tab.texts(css("#verdict h2")) == [heading]
   wrong = misfits(tab, screen => {
     verdict = tab.bounding_box(css("#verdict"))

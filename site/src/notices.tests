@@ -1,10 +1,9 @@
 import random
-import test_tabs { BoundingBox, BrowserTab, css, wait }
-import ./picture/camera { close_up }
+import test_tabs { BrowserTab, css, wait }
 import ./picture/woven_tray
 import ./rules/tray { home }
 import ./rules/vector { xy }
-import ./visiting { floor, open_page, open_small_page }
+import ./visiting { box_on_screen, open_small_page, open_window }
 
 with test_tabs
 
@@ -12,26 +11,16 @@ const buried = "No stone is on top yet. Jiggle to bring them up."
 const bare = "There's nothing on the ground to scoop."
 const refusal = "Three chores are already waiting."
 
-fn open_phone(width: Int, height: Int) -> BrowserTab {
-  tab = open_page()
-  tab.resize(width, height)
-  wait(200ms)
-  tab
-}
-
 // Whether any notice lies over the tray or its handles, in a close-up.
 fn is_tray_covered(tab: BrowserTab) -> Bool {
-  stage = tab.bounding_box(floor())
-  camera = close_up(xy(stage.width, stage.height), home.x)
-  corner = camera.to_screen(home + xy(-woven_tray.reach.x, woven_tray.reach.y))
-  size = xy(2.0 * woven_tray.reach.x, woven_tray.reach.y + 14.0) * camera.scale
-  tray = BoundingBox { x: corner.x, y: corner.y, width: size.x, height: size.y }
+  reach = woven_tray.reach
+  tray = box_on_screen(tab, home + xy(-reach.x, reach.y), home + xy(reach.x, -14.0), true)
   tab.bounding_boxes(css(".toast")).any(box => box.overlaps(tray))
 }
 
 test "five presses of Pick on a phone bring one notice, which leaves the tray in view" {
   set_time_limit(120s)
-  tab = open_phone(390, 800)
+  tab = open_window(390, 800)
   for _ in 0..5 {
     tab.click("Pick")
     wait(200ms)
@@ -81,7 +70,7 @@ test "a notice that's asked for again gets its full five seconds" {
 test "on an upright phone, three different notices all show, once each and clear of the tray" {
   set_time_limit(120s)
   (width, height) = each((360, 740), (390, 800), (430, 900))
-  tab = open_phone(width, height)
+  tab = open_window(width, height)
   for key in ["p", "s", "r", "r", "r", "r", "r", "r"] { tab.press(key) }
   wait(500ms)
   expect [copies(tab, buried), copies(tab, bare), copies(tab, refusal)] == [1, 1, 1]

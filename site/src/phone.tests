@@ -4,14 +4,14 @@ import ./rules/playing { carry, tray_of }
 import ./rules/pour { mouth_half_width }
 import ./rules/tray { home }
 import ./rules/vector { Vector, xy }
-import ./visiting { expect_new_harvest, floor, follow_coach_to, open_page, wait_for_rest }
+import ./visiting {
+  colors_along, expect_new_harvest, follow_coach_to, is_golden, is_inside, open_page, open_window,
+  wait_for_rest, window_box,
+}
 
 fn expect_all_on_screen(tab: BrowserTab, width: Int, height: Int) {
   boxes = tab.bounding_boxes(css(".chores button, #lot, #sack, #purity, .breeze"))
-  off_screen = boxes.count(box => {
-    box.x < 0.0 or box.y < 0.0 or box.x + box.width > F64(width) or box.y + box.height > F64(height)
-  })
-
+  off_screen = boxes.count(box => not is_inside(box, window_box(width, height)))
   expect (width, height, boxes.size, off_screen) == (width, height, 11, 0)
   expect not tab.overflows_horizontally(css("html"))
 }
@@ -23,7 +23,7 @@ fn expect_words_to_fit(tab: BrowserTab) {
   buttons = tab.bounding_boxes(css(".chores button"))
   for index, word in tab.bounding_boxes(css(".chores button > span:not(.waiting)")) {
     button = buttons[index]
-    expect button.x <= word.x and word.x + word.width <= button.x + button.width
+    expect is_inside(word, button)
     expect button.width >= 36.0 and button.height >= 36.0
   }
 }
@@ -43,13 +43,8 @@ fn expect_count_to_fit(tab: BrowserTab, width: Int, height: Int) {
   }
 
   dialog = tab.bounding_box(css("dialog"))
-  expect dialog.y >= 0.0 and dialog.y + dialog.height <= F64(height)
-  expect dialog.x >= 0.0 and dialog.x + dialog.width <= F64(width)
-  for box in headings + cells + [tab.bounding_box("Close")] {
-    expect dialog.x <= box.x and box.x + box.width <= dialog.x + dialog.width
-    expect dialog.y <= box.y and box.y + box.height <= dialog.y + dialog.height
-  }
-
+  expect is_inside(dialog, window_box(width, height))
+  for box in headings + cells + [tab.bounding_box("Close")] { expect is_inside(box, dialog) }
   expect not tab.overflows_horizontally(css(".ledger > *"))
   tab.click("Close")
 }
@@ -65,21 +60,14 @@ test "on an upright phone, all of Count and its Close are on the screen together
 // Whether golden grain is drawn in a level band of the close-up. One line would cross only a few
 // pieces of a stream, and most of the sweepings aren't kernels.
 fn shows_grain(tab: BrowserTab, from: Vector, pixels: Int) -> Bool {
-  stage = tab.bounding_box(floor())
-  camera = close_up(xy(stage.width, stage.height), home.x)
   [-12.0, -6.0, 0.0, 6.0, 12.0].any(rise => {
-    start = camera.to_screen(from + xy(0.0, rise))
-    List
-      .filled_by(pixels / 2, i => tab.color_at(floor(), start.x + 2.0 * F64(i), start.y))
-      .any(color => color.a > 240 and color.r > 220 and color.b < 90)
+    colors_along(tab, from + xy(0.0, rise), pixels, is_close: true).any(is_golden)
   })
 }
 
 test "a whole harvest can be got in on a phone, with both pours in the close-up" with test_tabs {
   set_time_limit(15m)
-  tab = open_page()
-  tab.resize(390, 800)
-  wait(200ms)
+  tab = open_window(390, 800)
   for lot in ["Good wheat", "Sweepings", "Thin grain"] {
     follow_coach_to(tab, "Bag")
     expect tab.texts(css("#lot")) == [lot] and tab.attribute("Close up", "aria-pressed") == "true"
@@ -118,8 +106,7 @@ test "a whole harvest can be got in on a phone, with both pours in the close-up"
     others = tab.bounding_boxes(css("section, h1, button, #fan span"))
     for line in tab.bounding_boxes(css("#verdict > *")) {
       expect (width, height, others.count(box => box.overlaps(line))) == (width, height, 0)
-      expect line.x >= 0.0 and line.x + line.width <= F64(width)
-      expect line.y >= 0.0 and line.y + line.height <= F64(height)
+      expect is_inside(line, window_box(width, height))
     }
   }
 

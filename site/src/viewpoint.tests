@@ -1,6 +1,6 @@
-import test_tabs { BoundingBox, BrowserTab, css, wait }
+import test_tabs { BrowserTab, css, wait }
 import ./rules/tray { rim }
-import ./visiting { floor, open_page, wait_for_rest }
+import ./visiting { box_on_screen, floor, on_screen, open_page, open_window, wait_for_rest }
 
 with test_tabs
 
@@ -13,7 +13,7 @@ test "a phone starts close up, can step back, and fits everything in" {
   expect not tab.overflows_horizontally(css("html"))
   expect not tab.bounding_box(css(".toolbar")).overlaps(tab.bounding_box(css("section")))
 
-  heap = close_up(xy(390.0, tab.bounding_box(floor()).height), home.x).to_screen(xy(500.0, 160.0))
+  heap = on_screen(tab, xy(500.0, 160.0), is_close: true)
   expect tab.color_at(floor(), heap.x, heap.y).a == 255
   tab.click("Close up")
   wait(200ms)
@@ -34,18 +34,8 @@ test "in a window of any shape, the purity covers neither the title, the buttons
     for height in [320, 375, 520, 521, 800] {
       tab.resize(width, height)
       wait(100ms)
-      stage = tab.bounding_box(floor())
-      pixels = xy(stage.width, stage.height)
       is_zoomed = tab.attribute("Close up", "aria-pressed") == "true"
-      seen_by = if is_zoomed { close_up(pixels, home.x) } else { whole_floor(pixels) }
-      corner = seen_by.to_screen(home + xy(-rim.x, rim.y))
-      heap = BoundingBox {
-        x: stage.x + corner.x,
-        y: stage.y + corner.y,
-        width: 2.0 * rim.x * seen_by.scale,
-        height: rim.y * seen_by.scale,
-      }
-
+      heap = box_on_screen(tab, home + xy(-rim.x, rim.y), home + xy(rim.x, 0.0), is_zoomed)
       panel = tab.bounding_box(css("section"))
       covered =
         (tab.bounding_boxes(css("h1, .toolbar")) + [heap]).filter(box => box.overlaps(panel))
@@ -74,12 +64,11 @@ fn carry(tab: BrowserTab, from: Vector, pixels: Int) {
 
 test "the close-up follows the tray only once it has been carried well away, and let go" {
   set_time_limit(240s)
-  tab = open_page()
-  tab.resize(390, 800)
+  tab = open_window(390, 800)
   tab.click("Jiggle")
   wait_for_rest(tab)
   mark = grit_mark(tab)
-  hold = close_up(xy(390.0, tab.bounding_box(floor()).height), home.x).to_screen(xy(400.0, 230.0))
+  hold = on_screen(tab, xy(400.0, 230.0), is_close: true)
   carry(tab, hold, 30)
   tab.pointer_up()
   wait(1s)
