@@ -53,22 +53,6 @@ test "with the breeze turned off, the husks come back too" {
   expect shown(tab, :husk) > 165
 }
 
-test "a chore that's asked for twice during a toss waits its turn, and plays twice" {
-  set_time_limit(120s)
-  tab = open_page()
-  tab.click("Toss")
-  wait(1s)
-  tab.double_click("Jiggle")
-  wait(1s)
-  expect tab.name_of(css(".playing")) == "Toss"
-  wait(1s)
-  expect tab.name_of(css(".playing")) == "Jiggle"
-  wait(3s)
-  expect tab.name_of(css(".playing")) == "Jiggle"
-  wait(3s)
-  expect tab.count(css(".playing")) == 0 and shown(tab, :grit) < 50
-}
-
 test "at every moment of a rub, each coat that has gone is one more kernel and one more husk" {
   set_time_limit(120s)
   tab = open_page()

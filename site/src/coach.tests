@@ -1,6 +1,6 @@
 import test_tabs { becomes_true, css, wait }
 import ./visiting {
-  expect_new_harvest, follow_coach, follow_coach_to, open_page, open_small_page, point, shown,
+  expect_new_harvest, follow_coach, follow_coach_to, open_page, open_small_page, point,
 }
 
 with test_tabs
@@ -14,49 +14,6 @@ test "the coach says to toss first, and explains a chore while it plays" {
   tab.click("Jiggle")
   wait(500ms)
   expect tab.has_text(css("#coach"), "stones ride up")
-}
-
-test "a chore that has nothing to work on says why, and Pick works after a jiggle" {
-  set_time_limit(120s)
-  tab = open_page()
-  tab.click("Scoop")
-  wait(200ms)
-  expect tab.is_visible("There's nothing on the ground to scoop.")
-  tab.click("Pick")
-  wait(200ms)
-  expect tab.is_visible("No stone is on top yet. Jiggle to bring them up.")
-  tab.click("Jiggle")
-  wait(3500ms)
-  expect shown(tab, :stone) == 5
-  tab.click("Pick")
-  expect becomes_true(2s, () => shown(tab, :stone) < 4)
-}
-
-test "a new harvest asks before it throws work away, and drops the chores that were under way" {
-  set_time_limit(120s)
-  tab = open_page()
-
-  // A chore that's refused isn't work, and its notice goes with the old harvest.
-  tab.click("Bag")
-  wait(100ms)
-  expect tab.count(css(".toast")) == 1
-  tab.click("New harvest")
-  expect not tab.is_visible("Start a new harvest?")
-  wait(500ms)
-  expect tab.count(css(".toast")) == 0
-  tab.click("Toss")
-  wait(1100ms)
-  tab.click("Jiggle")
-  expect tab.count(css(".waiting")) == 1
-  tab.click("New harvest")
-  expect tab.is_visible("Start a new harvest?")
-  tab.click("Cancel")
-  expect shown(tab, :kernel) == 0
-  tab.click("New harvest")
-  tab.click("Start over")
-  wait(500ms)
-  expect tab.texts(css("#fraction")) == ["360 kernels in 635 pieces"]
-  expect tab.count(css(".playing, .waiting")) == 0
 }
 
 test "pressing whichever button is lit ends with all the grain in the sack, clean" {

@@ -1,9 +1,26 @@
 import test_tabs { BrowserTab, css, role, wait }
 import ./picture/tools { scoop_reach }
 import ./rules/scoop { resting_place }
-import ./visiting { floor, on_screen, open_small_page, open_window, point, shown }
+import ./visiting { floor, on_screen, open_page, open_small_page, open_window, point, shown }
 
 with test_tabs
+
+test "the fan's marks count what has left the tray, with grit under it and husks downwind" {
+  set_time_limit(120s)
+  tab = open_page()
+  expect tab.count(css("#fan li")) == 0
+  tab.click("Jiggle")
+  wait(1s)
+  tab.click("Toss")
+  wait(8s)
+  (grit, husks) = (60 - shown(tab, :grit), 170 - shown(tab, :husk))
+  expect tab.texts(css("#fan .kind-grit span, #fan .kind-husk span"))
+    == ["{grit} grit", "{husks} husks"]
+
+  far_rim = on_screen(tab, xy(640.0, 0.0)).x
+  grit_mark = tab.bounding_box(css("#fan .kind-grit i"))
+  expect grit_mark.x + grit_mark.width < far_rim < tab.bounding_box(css("#fan .kind-husk i")).x
+}
 
 fn open_phone_on_a_fan() -> BrowserTab {
   tab = open_window(390, 800)

@@ -3,19 +3,13 @@ import ./rules/vector { xy }
 import ./shared_storage { harvest_key }
 import ./visiting {
   colors_along, counted, cursor_of, expect_new_harvest, figures_in, follow_coach, follow_coach_to,
-  is_drawn, is_golden, open_small_page, open_window, point, reload, shown, wait_for_rest,
+  is_drawn, is_golden, open_small_page, open_window, point, reload, shown, toss, wait_for_rest,
 }
 
 with test_tabs
 
 const unreadable = "The last harvest couldn't be opened."
 const question = "Start a new harvest?"
-
-fn toss(tab: BrowserTab) {
-  tab.click("Toss")
-  wait(2s)
-  wait_for_rest(tab)
-}
 
 // The colors along a line through the heap of a tray whose middle is at `x`.
 fn heap_colors(tab: BrowserTab, x: F64) -> List<TestColor> {
@@ -200,46 +194,6 @@ fn counted_grit(tab: BrowserTab) -> List<Int> {
   row = tab.texts(css("tbody tr"))[3]
   tab.press("escape")
   figures_in(row)
-}
-
-test "two tabs go on by themselves, and reloading the idle one gives the other's harvest" {
-  set_time_limit(240s)
-  (first, second) = (open_small_page(), open_small_page())
-  toss(first)
-  expect_new_harvest(second)
-
-  // Neither a refused chore nor looking away is work.
-  second.click("Bag")
-  second.hide()
-  second.show()
-  reload(second)
-  expect shown(first, :husk) < 140 and counted(second) == counted(first)
-}
-
-test "a toss that ends later, or whose tab is closed later, doesn't replace newer work" {
-  set_time_limit(240s)
-  (first, second) = (open_small_page(), open_small_page())
-  first.click("Toss")
-  wait(1100ms)
-  second.type("Breeze", "9")
-  wait(200ms)
-  if each(false, true) { wait_for_rest(first) }
-  first.close()
-  reload(second)
-  expect second.value("Breeze") == "9"
-  expect_new_harvest(second)
-}
-
-test "a tab that has given way is kept again once it's worked on" {
-  set_time_limit(240s)
-  (first, second) = (open_small_page(), open_small_page())
-  first.type("Breeze", "2")
-  second.click("Jiggle")
-  wait(1s)
-  first.type("Breeze", "3")
-  reload(second)
-  reload(second)
-  expect second.value("Breeze") == "3" and shown(second, :grit) == 60
 }
 
 test "a whole harvest is got in, with a reload at each lot, during a pour and at the verdict" {

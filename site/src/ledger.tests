@@ -1,6 +1,5 @@
-import test_tabs { css, wait }
-import ./rules/vector { xy }
-import ./visiting { on_screen, open_page, shown }
+import test_tabs { BrowserTab, css, wait }
+import ./visiting { is_inside, open_page, shown, window_box }
 
 with test_tabs
 
@@ -24,21 +23,14 @@ test "the count accounts for every piece after a rub, even in the middle of a to
   ]
 }
 
-test "the fan's marks count what has left the tray, with grit under it and husks downwind" {
+test "the count has what has left the tray on the ground, and then in the scoop" {
   set_time_limit(120s)
   tab = open_page()
-  expect tab.count(css("#fan li")) == 0
   tab.click("Jiggle")
   wait(1s)
   tab.click("Toss")
   wait(8s)
   (grit, husks) = (60 - shown(tab, :grit), 170 - shown(tab, :husk))
-  expect tab.texts(css("#fan .kind-grit span, #fan .kind-husk span"))
-    == ["{grit} grit", "{husks} husks"]
-
-  far_rim = on_screen(tab, xy(640.0, 0.0)).x
-  grit_mark = tab.bounding_box(css("#fan .kind-grit i"))
-  expect grit_mark.x + grit_mark.width < far_rim < tab.bounding_box(css("#fan .kind-husk i")).x
   tab.click("Count")
   expect tab.texts(css("tbody tr"))[2] == "Husks {170 - husks} 0 {husks} 300 0 470 470"
 
@@ -77,4 +69,33 @@ test "at every frame of a toss, a jiggle and a pour, the purity is that of the c
   }
 
   expect purities.has("Empty") and purities.size > 15
+}
+
+// Count has 5 rows of 7 figures, each with its kind beside it and its place above it.
+pub fn expect_count_to_fit(tab: BrowserTab, width: Int, height: Int) {
+  tab.resize(width, height)
+  wait(200ms)
+  tab.click("Count")
+  wait(300ms)
+  expect tab.texts(css("thead th"))
+    == ["Piece", "Tray", "Air or scoop", "Ground", "Baskets", "Sack", "In all", "At the start"]
+  (headings, cells) = (tab.bounding_boxes(css("thead th")), tab.bounding_boxes(css("tbody tr > *")))
+  expect cells.size == 40
+  for index, cell in cells {
+    expect cell.x == headings[index % 8].x and cell.y == cells[index / 8 * 8].y
+  }
+
+  dialog = tab.bounding_box(css("dialog"))
+  expect is_inside(dialog, window_box(width, height))
+  for box in headings + cells + [tab.bounding_box("Close")] { expect is_inside(box, dialog) }
+  expect not tab.overflows_horizontally(css(".ledger > *"))
+  tab.click("Close")
+}
+
+test "on an upright phone, all of Count and its Close are on the screen together" {
+  set_time_limit(120s)
+  tab = open_page()
+  for (width, height) in [(320, 568), (360, 740), (390, 800), (430, 900), (641, 900)] {
+    expect_count_to_fit(tab, width, height)
+  }
 }

@@ -1,9 +1,9 @@
 import random
-import test_tabs { BrowserTab, css, wait }
+import test_tabs { BrowserTab, becomes_true, css, wait }
 import ./picture/woven_tray
 import ./rules/tray { home }
 import ./rules/vector { xy }
-import ./visiting { box_on_screen, open_small_page, open_window }
+import ./visiting { box_on_screen, open_page, open_small_page, open_window, shown }
 
 with test_tabs
 
@@ -83,4 +83,20 @@ test "two waiting chores that give the same notice at the same moment show it on
   for key in ["r", "s", "s"] { tab.press(key) }
   wait(3500ms)
   expect tab.texts(css(".toast")) == ["{bare} ×"]
+}
+
+test "a chore that has nothing to work on says why, and Pick works after a jiggle" {
+  set_time_limit(120s)
+  tab = open_page()
+  tab.click("Scoop")
+  wait(200ms)
+  expect tab.is_visible("There's nothing on the ground to scoop.")
+  tab.click("Pick")
+  wait(200ms)
+  expect tab.is_visible("No stone is on top yet. Jiggle to bring them up.")
+  tab.click("Jiggle")
+  wait(3500ms)
+  expect shown(tab, :stone) == 5
+  tab.click("Pick")
+  expect becomes_true(2s, () => shown(tab, :stone) < 4)
 }

@@ -1,11 +1,12 @@
 import test_tabs { BrowserTab, css, wait }
+import ./ledger { expect_count_to_fit }
 import ./picture/camera { close_up }
 import ./rules/playing { carry, tray_of }
 import ./rules/pour { mouth_half_width }
 import ./rules/tray { home }
 import ./rules/vector { Vector, xy }
 import ./visiting {
-  colors_along, expect_new_harvest, follow_coach_to, is_golden, is_inside, open_page, open_window,
+  colors_along, expect_new_harvest, follow_coach_to, is_golden, is_inside, open_window,
   wait_for_rest, window_box,
 }
 
@@ -25,35 +26,6 @@ fn expect_words_to_fit(tab: BrowserTab) {
     button = buttons[index]
     expect is_inside(word, button)
     expect button.width >= 36.0 and button.height >= 36.0
-  }
-}
-
-// Count has 5 rows of 7 figures, each with its kind beside it and its place above it.
-fn expect_count_to_fit(tab: BrowserTab, width: Int, height: Int) {
-  tab.resize(width, height)
-  wait(200ms)
-  tab.click("Count")
-  wait(300ms)
-  expect tab.texts(css("thead th"))
-    == ["Piece", "Tray", "Air or scoop", "Ground", "Baskets", "Sack", "In all", "At the start"]
-  (headings, cells) = (tab.bounding_boxes(css("thead th")), tab.bounding_boxes(css("tbody tr > *")))
-  expect cells.size == 40
-  for index, cell in cells {
-    expect cell.x == headings[index % 8].x and cell.y == cells[index / 8 * 8].y
-  }
-
-  dialog = tab.bounding_box(css("dialog"))
-  expect is_inside(dialog, window_box(width, height))
-  for box in headings + cells + [tab.bounding_box("Close")] { expect is_inside(box, dialog) }
-  expect not tab.overflows_horizontally(css(".ledger > *"))
-  tab.click("Close")
-}
-
-test "on an upright phone, all of Count and its Close are on the screen together" with test_tabs {
-  set_time_limit(120s)
-  tab = open_page()
-  for (width, height) in [(320, 568), (360, 740), (390, 800), (430, 900), (641, 900)] {
-    expect_count_to_fit(tab, width, height)
   }
 }
 

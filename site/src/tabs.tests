@@ -1,11 +1,52 @@
-// Which tab's harvest is kept, when only one of them shows at a time.
+// Which tab's harvest is kept, whether the tabs show side by side or only one at a time.
 import random
 import test_tabs { BrowserTab, css, wait }
 import ./visiting {
-  counted, follow_coach, follow_coach_to, open_small_page, reload, shown, tap, wait_for_rest,
+  counted, expect_new_harvest, follow_coach, follow_coach_to, open_small_page, reload, shown, tap,
+  toss, wait_for_rest,
 }
 
 with test_tabs
+
+test "two tabs go on by themselves, and reloading the idle one gives the other's harvest" {
+  set_time_limit(240s)
+  (first, second) = (open_small_page(), open_small_page())
+  toss(first)
+  expect_new_harvest(second)
+
+  // Neither a refused chore nor looking away is work.
+  second.click("Bag")
+  second.hide()
+  second.show()
+  reload(second)
+  expect shown(first, :husk) < 140 and counted(second) == counted(first)
+}
+
+test "a toss that ends later, or whose tab is closed later, doesn't replace newer work" {
+  set_time_limit(240s)
+  (first, second) = (open_small_page(), open_small_page())
+  first.click("Toss")
+  wait(1100ms)
+  second.type("Breeze", "9")
+  wait(200ms)
+  if each(false, true) { wait_for_rest(first) }
+  first.close()
+  reload(second)
+  expect second.value("Breeze") == "9"
+  expect_new_harvest(second)
+}
+
+test "a tab that has given way is kept again once it's worked on" {
+  set_time_limit(240s)
+  (first, second) = (open_small_page(), open_small_page())
+  first.type("Breeze", "2")
+  second.click("Jiggle")
+  wait(1s)
+  first.type("Breeze", "3")
+  reload(second)
+  reload(second)
+  expect second.value("Breeze") == "3" and shown(second, :grit) == 60
+}
 
 fn switch(from: BrowserTab, to: BrowserTab) {
   from.hide()

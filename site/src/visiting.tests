@@ -168,6 +168,12 @@ pub fn follow_coach(tab: BrowserTab) {
   wait_for_rest(tab)
 }
 
+pub fn toss(tab: BrowserTab) {
+  tab.click("Toss")
+  wait(2s)
+  wait_for_rest(tab)
+}
+
 pub fn wait_for_rest(tab: BrowserTab) {
   expect becomes_true(20s, () => {
     tab.count(css(".playing")) == 0 and tab.count(css(".advised, #verdict")) > 0

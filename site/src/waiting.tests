@@ -1,6 +1,6 @@
 import random
 import test_tabs { BrowserTab, css, wait }
-import ./visiting { open_small_page, point }
+import ./visiting { open_page, open_small_page, point, shown }
 
 with test_tabs
 
@@ -143,4 +143,20 @@ test "of any burst of presses, four play once each and in order, and the rest ar
 
   wait(600ms)
   expect playing(tab) is none
+}
+
+test "a chore that's asked for twice during a toss waits its turn, and plays twice" {
+  set_time_limit(120s)
+  tab = open_page()
+  tab.click("Toss")
+  wait(1s)
+  tab.double_click("Jiggle")
+  wait(1s)
+  expect tab.name_of(css(".playing")) == "Toss"
+  wait(1s)
+  expect tab.name_of(css(".playing")) == "Jiggle"
+  wait(3s)
+  expect tab.name_of(css(".playing")) == "Jiggle"
+  wait(3s)
+  expect tab.count(css(".playing")) == 0 and shown(tab, :grit) < 50
 }
