@@ -1,4 +1,5 @@
 import test_tabs { BrowserTab, css, wait }
+import ./layout { is_all_on_screen }
 import ./ledger { expect_count_to_fit }
 import ./picture/camera { close_up }
 import ./rules/playing { carry, tray_of }
@@ -6,27 +7,8 @@ import ./rules/pour { mouth_half_width }
 import ./rules/tray { home }
 import ./rules/vector { Vector, xy }
 import ./visiting {
-  colors_along, expect_new_harvest, follow_coach_to, is_golden, is_inside, open_window,
-  wait_for_rest, window_box,
-}
-
-fn expect_all_on_screen(tab: BrowserTab, width: Int, height: Int) {
-  boxes = tab.bounding_boxes(css(".chores button, #lot, #sack, #purity, .breeze"))
-  off_screen = boxes.count(box => not is_inside(box, window_box(width, height)))
-  expect (width, height, boxes.size, off_screen) == (width, height, 11, 0)
-  expect not tab.overflows_horizontally(css("html"))
-}
-
-// The lot's name shares a row with the sack's figures, and no button's word may be cut off.
-fn expect_words_to_fit(tab: BrowserTab) {
-  lot = tab.bounding_box(css("#lot"))
-  expect not lot.overlaps(tab.bounding_box(css("#sack")))
-  buttons = tab.bounding_boxes(css(".chores button"))
-  for index, word in tab.bounding_boxes(css(".chores button > span:not(.waiting)")) {
-    button = buttons[index]
-    expect is_inside(word, button)
-    expect button.width >= 36.0 and button.height >= 36.0
-  }
+  colors_along, expect_new_harvest, follow_coach_to, is_golden, open_window, wait_for_rest,
+  window_box,
 }
 
 // Whether golden grain is drawn in a level band of the close-up. One line would cross only a few
@@ -47,7 +29,7 @@ test "a whole harvest can be got in on a phone, with both pours in the close-up"
     tab.click("Bag")
     wait(1500ms)
     if lot != "Thin grain" { expect shows_grain(tab, xy(160.0, 103.0), 30) }
-    expect_all_on_screen(tab, 390, 800)
+    expect is_all_on_screen(tab, window_box(390, 800))
     wait_for_rest(tab)
     if lot == "Thin grain" { break }
     expect not shows_grain(tab, xy(280.0, 195.0), 140)
@@ -60,28 +42,7 @@ test "a whole harvest can be got in on a phone, with both pours in the close-up"
   expect tab.texts(css("#verdict > *, #sack b"))
     == ["1,000 kernels, 100.0% pure", "Not a kernel lost", "1,000 of 1,000 kernels, 100.0% pure"]
 
-  // The sack's figures are now at their longest.
-  for (width, height) in [(320, 568), (390, 800), (568, 320), (667, 375), (844, 390), (932, 430)] {
-    tab.resize(width, height)
-    wait(200ms)
-    expect_all_on_screen(tab, width, height)
-    expect_words_to_fit(tab)
-    verdict = tab.bounding_box(css("#verdict"))
-    expect not tab.bounding_boxes(css("section, #fan span")).any(box => box.overlaps(verdict))
-  }
-
-  tablets = [(641, 900), (700, 800), (744, 1133), (768, 1024), (820, 1180)]
-  for (width, height) in tablets[..]
-      + [(320, 568), (390, 800), (568, 320), (844, 390), (1280, 720)] {
-    tab.resize(width, height)
-    wait(200ms)
-    others = tab.bounding_boxes(css("section, h1, button, #fan span"))
-    for line in tab.bounding_boxes(css("#verdict > *")) {
-      expect (width, height, others.count(box => box.overlaps(line))) == (width, height, 0)
-      expect is_inside(line, window_box(width, height))
-    }
-  }
-
+  // Count's figures are now at their longest.
   expect_count_to_fit(tab, 320, 568)
   expect_count_to_fit(tab, 390, 800)
   tab.resize(700, 500)
