@@ -9,10 +9,13 @@
   text-align: center;
 }
 
-/* It's below the buttons and beside the panel, and in the middle of a window that has room. */
+/* It's below the buttons and beside the panel. It leaves as much room on its left as on its right,
+   which centers it, but gives that up sooner than get too narrow for its heading. */
 #verdict {
+  --heading-width: 24rem;
+  --spare-room: calc(100% - var(--panel-room) - var(--heading-width));
   position: absolute;
-  inset: max(24%, 7rem) 18rem auto clamp(1.5rem, 100% - 42rem, 18rem);
+  inset: max(24%, 7rem) var(--panel-room) auto clamp(1.5rem, var(--spare-room), var(--panel-room));
   animation: rise 0.9s ease-out;
   pointer-events: none;
   text-align: center;
@@ -34,20 +37,4 @@
 
 @keyframes rise {
   from { opacity: 0 }
-}
-
-/* Room is kept for a second line, so that the picture doesn't jump when the words change. */
-@media (max-width: 900px) {
-  #coach { min-height: 2lh }
-}
-
-@media (max-width: 640px), (max-height: 520px) {
-  #coach { font-size: 0.92rem }
-  #verdict { inset: 10rem 0 auto }
-  #verdict p { font-size: 0.85rem }
-}
-
-/* On its side, a phone has the purity beside the title, and little room above the fan's labels. */
-@media (min-width: 560px) and (max-height: 520px) {
-  #verdict { top: 7rem }
 }

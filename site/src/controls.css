@@ -92,40 +92,3 @@ small {
   min-width: 2.8rem;
   margin: 0;
 }
-
-@media (max-width: 1240px), (max-height: 520px) {
-  button { gap: 0.4rem }
-  button small { display: none }
-  .chores { flex-basis: 22rem; gap: 0.3rem }
-  .controls { column-gap: 1rem }
-}
-
-@media (max-width: 820px) {
-  button {
-    flex-direction: column;
-    gap: 0.2rem;
-    padding-inline: 0;
-    font-size: min(0.9rem, 3.7vw);
-  }
-
-  .waiting {
-    padding: 0 0.2rem;
-    font-size: min(0.7rem, 2.7vw);
-  }
-}
-
-/* A phone that's on its side has no height to spare. */
-@media (max-width: 820px) and (max-height: 520px) {
-  button { gap: 0; padding-block: 0.1rem }
-}
-
-@media (max-width: 559px), (max-width: 640px) and (min-height: 521px) {
-  .breeze {
-    display: flex;
-    width: 100%;
-    align-items: center;
-    gap: 0.8rem;
-  }
-
-  .breeze input { flex: 1 }
-}

@@ -1,7 +1,7 @@
 section {
   position: absolute;
-  inset: 1.1rem 1.5rem auto auto;
-  width: 15.5rem;
+  inset: 1.1rem var(--panel-margin) auto auto;
+  width: var(--panel-width);
   padding: 0.8rem 1rem;
   border: 1px solid rgb(255 240 220 / 0.14);
   border-radius: var(--radius);
@@ -80,33 +80,4 @@ b {
 
 #sack b {
   color: var(--gold);
-}
-
-@media (max-width: 640px), (max-height: 520px) {
-  section {
-    inset: 0.6rem 0.6rem auto auto;
-    display: grid;
-    width: 20rem;
-    grid-template-columns: 1fr 1fr;
-    align-items: center;
-    gap: 0 0.7rem;
-    padding: 0.4rem 0.7rem;
-    font-size: 0.75rem;
-    line-height: 1.08;
-  }
-
-  strong { font-size: 1.8rem }
-  .shares { margin: 0.25rem 0 }
-  ul { grid-area: 1 / 2 / 3; gap: 0 }
-  #lot, #sack { grid-area: 3 / 1 / 4 / 3; margin-top: 2px }
-  #lot { justify-self: start }
-  #sack { justify-self: end; padding: 0; border: 0; font-size: inherit }
-  canvas { width: 17px; height: 13px }
-}
-
-@media (max-width: 559px), (max-width: 640px) and (min-height: 521px) {
-  section {
-    inset: 3.4rem 0.6rem auto;
-    width: auto;
-  }
 }

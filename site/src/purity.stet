@@ -9,7 +9,7 @@ import ./rules/tally { Tally, percent }
 import ./rules/vector { xy }
 
 pub view Purity(lot: Lot, tally: Tally, sack: Tally) {
-  <section aria-label="The tray and the sack">
+  <section class="purity" aria-label="The tray and the sack">
     <p id="lot">{lot.title}</p>
     <div class="headline">
       if tally.purity() is some(share) {

@@ -20,14 +20,3 @@ button[aria-pressed="true"] {
   border-color: var(--gold);
   color: var(--gold);
 }
-
-@media (max-width: 900px) {
-  span { display: none }
-
-  button {
-    width: 2.3rem;
-    height: 2.3rem;
-    min-height: 0;
-    padding: 0;
-  }
-}
