@@ -21,7 +21,7 @@ fn Hold.pointer_id(self) -> Int? {
   }
 }
 
-// These are the browser's names.
+// These are the browser's names, and stage.css has a class for each but the default.
 pub type Cursor = auto | grab | grabbing | pointer
 
 var hold = Hold.nothing

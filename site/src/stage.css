@@ -10,3 +10,7 @@ canvas {
   touch-action: none;
   user-select: none;
 }
+
+.cursor-grab { cursor: grab }
+.cursor-grabbing { cursor: grabbing }
+.cursor-pointer { cursor: pointer }

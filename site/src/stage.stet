@@ -50,7 +50,7 @@ pub view Stage() {
       id="floor"
       role="img"
       aria-label="A tray of grain, held over a threshing floor"
-      style.cursor={pointer.cursor.name}
+      class="cursor-{pointer.cursor.name}"
       on.mount={await paint_floor(element)}
       on.pointerdown={pointer.press(event)}
       on.pointermove={pointer.follow(event)}

@@ -115,8 +115,8 @@ pub fn point(tab: BrowserTab, x: F64, y: F64) {
 
 // The browser's name for the cursor over the picture.
 pub fn cursor_of(tab: BrowserTab) -> Text {
-  style = tab.attribute(floor(), "style") else panic("the picture always names its cursor")
-  style.replace("cursor:", "").replace(";", "").trim()
+  class = tab.attribute(floor(), "class") else ""
+  class.strip_prefix("cursor-") else panic("the picture always names its cursor")
 }
 
 // The rows of Count, whose columns are the tray, the air or scoop, the ground, the baskets, the
