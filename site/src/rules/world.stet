@@ -95,7 +95,7 @@ pub fn World.is_at_rest(self) -> Bool { @heap.is_at_rest() and @has_come_down() 
 pub fn World.tick(edit self, grip: Grip, breeze: Breeze) {
   proved require @allows(grip)
 
-  // 1. Only rubbing makes a piece.
+  // 1. Rubbing yields one kernel and one husk, and nothing else creates or destroys a piece.
 
   claim if grip is not :mitt(_) { identical(@stock, old @stock) }
   claim @stock.dealt == old @stock.dealt
