@@ -10,7 +10,7 @@
 }
 
 /* It's below the buttons and beside the panel. It leaves as much room on its left as on its right,
-   which centers it, but gives that up sooner than get too narrow for its heading. */
+   which centers it, unless that would make it too narrow for its heading. */
 #verdict {
   --heading-width: 24rem;
   --spare-room: calc(100% - var(--panel-room) - var(--heading-width));
